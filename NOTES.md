@@ -1,0 +1,13 @@
+# Notes
+
+## Open questions about the spec
+- **May the ladder slide sideways?** The spec doesn't limit a slide's direction, so it may go left, right, up or down, whichever way it lies.
+- **Does the ladder have a front?** The spec gives it none, so either end may go through the exit. To "turn around" is to swing, and come back out facing another way.
+- **Which walk is "the shortest", if several tie?** All of them. A room is a side room only if none of them enters it.
+
+## Rules that must always hold
+1. The ladder never passes through a wall or a pillar, even partway through a swing.
+2. If the paper ladder has room for a move, the move is allowed, so a child can't beat the key.
+3. The key leads from the start to the exit, and no way out has fewer moves.
+4. There's no way out without turning in a side room, which no shortest walk enters.
+5. The paper tells the truth: the walls, the cut-out ladder and the key are the ones that were searched, at one scale.

@@ -7,7 +7,7 @@
 //     wall  square  wall       x and y both odd: a square, which is solid if it holds a pillar
 //     post  wall    post       otherwise: one square's length of wall
 
-const squares_per_side = 32
+pub const squares_per_side = 32
 const tiles_per_side = 2 * squares_per_side
 
 // Lengths are whole numbers of units. These are the true sizes, and also the sizes that are drawn.
@@ -24,6 +24,11 @@ pub type Extent = Int where 1 <= it < squares_per_side
 // x counts to the right and y counts down, from the top left.
 pub data Square { x: Coordinate, y: Coordinate }
 pub data Tile { x: Int, y: Int }
+
+// A rectangle of squares. `right` and `bottom` are just past its last column and row.
+pub data Room { left: Coordinate, top: Coordinate, right: Coordinate, bottom: Coordinate }
+
+pub fn Room.has(self, x: Int, y: Int) -> Bool { @left <= x < @right and @top <= y < @bottom }
 
 pub fn Square.tile(self) -> Tile { Tile { x: 2 * @x + 1, y: 2 * @y + 1 } }
 

@@ -1,0 +1,25 @@
+import ./samples { study, study_plan }
+
+test "a plan is kept if the ladder has to turn in a side room" {
+  puzzle = Puzzle.of(study_plan()) else panic("the plan wasn't kept")
+  expect puzzle.side_rooms == [study]
+  expect puzzle.key.size == 10 and puzzle.walk.size == 7
+}
+
+test "a plan isn't kept if the ladder can do without the side room" {
+  var plan = study_plan()
+  plan.floor.set(Square { x: 2, y: 2 }.tile(), false)
+  expect plan.route(none) is not none and Puzzle.of(plan) is none
+}
+
+test "a plan isn't kept if the ladder can't get out" {
+  var plan = study_plan()
+  plan.floor.set(Square { x: 6, y: 0 }.tile(), true)
+  expect Puzzle.of(plan) is none
+}
+
+test "a room isn't a side room if just one of several shortest walks enters it" {
+  // A walker can go around the middle pillar on either side, and one side is now in the room.
+  plan = Plan { ..study_plan(), rooms: [Room { left: 3, top: 0, right: 7, bottom: 3 }] }
+  expect plan.route(plan.rooms[0]) is none and Puzzle.of(plan) is none
+}

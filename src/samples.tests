@@ -1,0 +1,33 @@
+import ./floor { Floor, Room, Square }
+import ./ladder { Pose }
+import ./puzzle { Plan }
+
+pub const hall = Room { left: 0, top: 0, right: 4, bottom: 4 }
+pub const study = Room { left: 4, top: 0, right: 7, bottom: 4 }
+
+// The ladder lies across, and the exit faces down. The pillars leave no room to turn in the hall,
+// so the ladder has to go past the exit, turn in the study, and come back.
+//
+//     +---------------+
+//     | L L L O . . . |
+//     | . . . . . . . |
+//     | . . O . . . . |
+//     | . . . . . O . |
+//     +------   ------+
+pub fn study_plan() -> Plan {
+  var floor = Floor(7, 4)
+  for pillar in [Square { x: 3, y: 0 }, Square { x: 2, y: 2 }, Square { x: 5, y: 3 }] {
+    floor.set(pillar.tile(), true)
+  }
+
+  mat = Square { x: 3, y: 4 }
+  floor.open_exit(Square { x: 3, y: 3 }, mat)
+  Plan {
+    floor,
+    rooms: [hall, study],
+    length: 3,
+    start: Pose { x: 0, y: 0, axis: :across },
+    finish: Pose { x: 3, y: 2, axis: :down },
+    mat,
+  }
+}

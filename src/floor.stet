@@ -28,6 +28,8 @@ pub data Tile { x: Int, y: Int }
 // A rectangle of squares. `right` and `bottom` are just past its last column and row.
 pub data Room { left: Coordinate, top: Coordinate, right: Coordinate, bottom: Coordinate }
 
+pub fn Room.width(self) -> Int { @right - @left }
+pub fn Room.height(self) -> Int { @bottom - @top }
 pub fn Room.has(self, x: Int, y: Int) -> Bool { @left <= x < @right and @top <= y < @bottom }
 
 pub fn Square.tile(self) -> Tile { Tile { x: 2 * @x + 1, y: 2 * @y + 1 } }

@@ -1,0 +1,124 @@
+// Lays out an empty house: its rooms, the doorways between them, the start and the exit.
+//
+// The doorways join the rooms as a tree. So a room that's off the way to the exit is a dead end,
+// and a ladder that goes in has to come back.
+import random { Rng }
+import ./floor { Extent, Floor, Room, Square, Tile, wall_between }
+import ./ladder { Length, Pose }
+import ./puzzle { Plan }
+
+const narrowest_room = 2
+
+// The pieces of wall between two rooms, in order.
+pub data Wall { rooms: (Room, Room), pieces: List<Tile> }
+
+// Builds the wall, apart from a doorway of `width` pieces that begins at `first`.
+pub fn Wall.build(self, edit floor: Floor, first: Int, width: Int) {
+  for at, piece in @pieces { floor.set(piece, not (first <= at < first + width)) }
+}
+
+pub data House {
+  plan: Plan,             // Every doorway is as wide as its wall, and there are no pillars.
+  doorways: List<Wall>,   // The walls that have a doorway.
+  dead_ends: List<Room>,  // The rooms that are off the way from the start to the exit.
+}
+
+// Returns none if the rooms that came up have no place for the start.
+pub fn lay_out(edit rng: Rng, width: Extent, height: Extent, length: Length) -> House? {
+  rooms = divide(edit rng, Room { left: 0, top: 0, right: width, bottom: height }, length + 2)
+  var floor = Floor(width, height)
+  walls = shared_walls(rooms)
+  for wall in walls { wall.build(edit floor, 0, 0) }
+
+  first = try rooms.first_where(room => room.left == 0 and room.width() >= length)
+  start = Pose { x: 0, y: rng.between(first.top, first.bottom - 1), axis: :across }
+  (doorways, ways) = join_rooms(edit rng, walls, first)
+  for wall in doorways { wall.build(edit floor, 0, wall.pieces.size) }
+
+  var exits = rooms.flat_map(room => exits_from(room, floor, length))
+  rng.shuffle(edit exits)
+  exit = exits.max_by(each => ways[each.room].size) else panic("some room is on an outer wall")
+  floor.open_exit(exit.inside, exit.mat)
+
+  dead_ends = rooms.filter(room => not ways[exit.room].has(room))
+  plan = Plan { floor, rooms, length, start, finish: exit.finish, mat: exit.mat }
+  House { plan, doorways, dead_ends }
+}
+
+// Cuts an area in two, again and again, until no room is longer than `longest`.
+fn divide(edit rng: Rng, area: Room, longest: Int) -> List<Room> {
+  if max(area.width(), area.height()) <= longest { return [area] }
+  (first, second) = if area.width() > area.height() {
+    x = rng.between(area.left + narrowest_room, area.right - narrowest_room)
+    (Room { ..area, right: x }, Room { ..area, left: x })
+  } else {
+    y = rng.between(area.top + narrowest_room, area.bottom - narrowest_room)
+    (Room { ..area, bottom: y }, Room { ..area, top: y })
+  }
+
+  divide(edit rng, first, longest) + divide(edit rng, second, longest)
+}
+
+fn shared_walls(rooms: [Room]) -> List<Wall> {
+  var walls = List<Wall>()
+  for a in rooms {
+    for b in rooms {
+      var pieces = List<Tile>()
+      if a.right == b.left {
+        for y in max(a.top, b.top)..min(a.bottom, b.bottom) {
+          pieces.push(wall_between(Square { x: a.right - 1, y }, Square { x: b.left, y }))
+        }
+      } else if a.bottom == b.top {
+        for x in max(a.left, b.left)..min(a.right, b.right) {
+          pieces.push(wall_between(Square { x, y: a.bottom - 1 }, Square { x, y: b.top }))
+        }
+      }
+
+      if not pieces.is_empty() { walls.push(Wall { rooms: (a, b), pieces }) }
+    }
+  }
+
+  walls
+}
+
+// Grows a tree from the first room. Returns the walls that get a doorway, and for each room, the
+// rooms on the way to it. Long walls are preferred, since a ladder needs one to go through
+// sideways.
+fn join_rooms(edit rng: Rng, walls: [Wall], first: Room) -> (List<Wall>, Map<Room, List<Room>>) {
+  var doorways = List<Wall>(), ways = Map<Room, List<Room>>()
+  ways[first] = [first]
+  loop {
+    frontier = walls.filter(wall => ways.has(wall.rooms.0) != ways.has(wall.rooms.1))
+    chosen = rng.weighted(frontier.map(wall => F64(wall.pieces.size).powi(3))) else break
+    (a, b) = frontier[chosen].rooms
+    (joined, next) = if ways.has(a) { (a, b) } else { (b, a) }
+    ways[next] = ways[joined] + [next]
+    doorways.push(frontier[chosen])
+  }
+
+  (doorways, ways)
+}
+
+data Exit { room: Room, inside: Square, mat: Square, finish: Pose }
+
+// The places in the right and bottom walls where the ladder could leave this room.
+fn exits_from(room: Room, floor: Floor, length: Length) -> List<Exit> {
+  var exits = List<Exit>()
+  if room.right == floor.width {
+    for y in room.top..room.bottom {
+      mat = Square { x: room.right, y }
+      finish = Pose { x: mat.x - length + 1, y, axis: :across }
+      exits.push(Exit { room, inside: Square { x: mat.x - 1, y }, mat, finish })
+    }
+  }
+
+  if room.bottom == floor.height {
+    for x in room.left..room.right {
+      mat = Square { x, y: room.bottom }
+      finish = Pose { x, y: mat.y - length + 1, axis: :down }
+      exits.push(Exit { room, inside: Square { x, y: mat.y - 1 }, mat, finish })
+    }
+  }
+
+  exits
+}

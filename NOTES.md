@@ -11,3 +11,8 @@
 3. The key leads from the start to the exit, and no way out has fewer moves.
 4. There's no way out without turning in a side room, which no shortest walk enters.
 5. The paper tells the truth: the walls, the cut-out ladder and the key are the ones that were searched, at one scale.
+
+## Other rules
+- A swing is "in" the room that holds the middle of the square that it sweeps. One that only brushes a room through a doorway doesn't count.
+- The rooms are joined as a tree, so every side room is in a dead end, and the ladder has to come back from it.
+- A walker steps left, right, up or down, from the ladder's left end to the mat, and can reach every square that has no pillar.

@@ -66,6 +66,17 @@ pub fn Floor.is_solid(self, tile: Tile) -> Bool {
   not is_stored or @solid[tile.y * tiles_per_side + tile.x]
 }
 
+pub fn Floor.pillars(self) -> List<Square> {
+  var pillars = List<Square>()
+  for y in 0..@height {
+    for x in 0..@width {
+      if @is_solid(Square { x, y }.tile()) { pillars.push(Square { x, y }) }
+    }
+  }
+
+  pillars
+}
+
 // Adds or removes a pillar or a piece of wall. A post stands wherever a wall ends or passes.
 pub fn Floor.set(edit self, tile: Tile, is_solid: Bool) {
   require 0 < tile.x < tiles_per_side and 0 < tile.y < tiles_per_side and not tile.is_post()

@@ -17,6 +17,16 @@ pub fn Wall.build(self, edit floor: Floor, first: Int, width: Int) {
   for at, piece in @pieces { floor.set(piece, not (first <= at < first + width)) }
 }
 
+// The room on the other side, if the wall is one of this room's.
+pub fn Wall.beyond(self, room: Room) -> Room? {
+  if @rooms.0 == room { @rooms.1 } else if @rooms.1 == room { @rooms.0 } else { none }
+}
+
+// Whether a ladder could go through, turn in the room beyond, and come back sideways.
+pub fn Wall.leads_to_a_turn(self, from: Room, length: Length) -> Bool {
+  @beyond(from) is some(room) and min(@pieces.size, min(room.width(), room.height())) >= length
+}
+
 pub data House {
   plan: Plan,             // Every doorway is as wide as its wall, and there are no pillars.
   doorways: List<Wall>,   // The walls that have a doorway.
@@ -32,7 +42,7 @@ pub fn lay_out(edit rng: Rng, width: Extent, height: Extent, length: Length) -> 
 
   first = try rooms.first_where(room => room.left == 0 and room.width() >= length)
   start = Pose { x: 0, y: rng.between(first.top, first.bottom - 1), axis: :across }
-  (doorways, ways) = join_rooms(edit rng, walls, first)
+  Tree { doorways, ways } = join_rooms(edit rng, walls, first, length)
   for wall in doorways { wall.build(edit floor, 0, wall.pieces.size) }
 
   var exits = rooms.flat_map(room => exits_from(room, floor, length))
@@ -81,22 +91,36 @@ fn shared_walls(rooms: [Room]) -> List<Wall> {
   walls
 }
 
-// Grows a tree from the first room. Returns the walls that get a doorway, and for each room, the
-// rooms on the way to it. Long walls are preferred, since a ladder needs one to go through
-// sideways.
-fn join_rooms(edit rng: Rng, walls: [Wall], first: Room) -> (List<Wall>, Map<Room, List<Room>>) {
-  var doorways = List<Wall>(), ways = Map<Room, List<Room>>()
-  ways[first] = [first]
+data Tree {
+  doorways: List<Wall>,
+  ways: Map<Room, List<Room>>,  // For each room that's joined, the rooms on the way to it.
+}
+
+// Wanders from the first room until it's stuck, setting aside a room to turn in wherever it can.
+// Then it joins the rooms that are left.
+fn join_rooms(edit rng: Rng, walls: [Wall], first: Room, length: Length) -> Tree {
+  var tree = Tree { doorways: [], ways: Map.of_pairs([(first, [first])]) }, here = first
   loop {
-    frontier = walls.filter(wall => ways.has(wall.rooms.0) != ways.has(wall.rooms.1))
-    chosen = rng.weighted(frontier.map(wall => F64(wall.pieces.size).powi(3))) else break
-    (a, b) = frontier[chosen].rooms
-    (joined, next) = if ways.has(a) { (a, b) } else { (b, a) }
-    ways[next] = ways[joined] + [next]
-    doorways.push(frontier[chosen])
+    onward = walls.filter(wall => wall.beyond(here) is some(room) and not tree.ways.has(room))
+    next = rng.choice(onward) else break
+    spare = onward.filter(wall => wall != next and wall.leads_to_a_turn(here, length))
+    if rng.choice(spare) is some(wall) { _ = tree.join(wall) }
+    here = tree.join(next)
   }
 
-  (doorways, ways)
+  loop {
+    frontier = walls.filter(wall => tree.ways.has(wall.rooms.0) != tree.ways.has(wall.rooms.1))
+    _ = tree.join(rng.choice(frontier) else return tree)
+  }
+}
+
+// Puts a doorway in a wall that has a joined room on one side, and returns the room on the other.
+fn Tree.join(edit self, wall: Wall) -> Room {
+  (a, b) = wall.rooms
+  (joined, next) = if @ways.has(a) { (a, b) } else { (b, a) }
+  @ways[next] = @ways[joined] + [next]
+  @doorways.push(wall)
+  next
 }
 
 data Exit { room: Room, inside: Square, mat: Square, finish: Pose }

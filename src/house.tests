@@ -14,7 +14,7 @@ test "each square is in one room, and a walker can reach them all and the mat" (
   }
 
   expect explore(plan.floor, walker, plan.walk_start()).size() == 14 * 12 + 1
-  expect plan.rooms.any(room => plan.start.is_inside(4, room))
+  expect plan.rooms.any(room => room.has(0, plan.start.y) and room.has(3, plan.start.y))
 }
 
 test "closing a doorway cuts off the exit, unless it leads to a dead end" (seed: u32) {

@@ -4,9 +4,12 @@ import ./ladder { Length, Move, Pose, has_room }
 
 pub data Step { from: Pose, move: Move, to: Pose }
 
-// Whether the ladder swings with all of it in the room.
+// Whether this is a swing whose middle is in the room. Brushing through a doorway doesn't count.
 pub fn Step.turns_in(self, length: Length, room: Room) -> Bool {
-  @move.is_swing and @from.is_inside(length, room) and @to.is_inside(length, room)
+  pivot = @from.pivot(length, @move)
+  @move.is_swing
+    and 2 * room.left < pivot.x + @move.dx * (length - 1) < 2 * room.right
+    and 2 * room.top < pivot.y + @move.dy * (length - 1) < 2 * room.bottom
 }
 
 // What's being moved. `no_turns_in` is for asking whether a ladder can do without a room.

@@ -61,10 +61,10 @@ test "a walker gets past a pillar that stops a ladder from turning" {
   expect explore(floor, Mover { length: 3 }, start).size() == 1
 }
 
-test "a ladder that may not turn in a room can still cross it, and turn partly outside" {
+test "a ladder that may not turn in a room can still cross it, and brush it in a swing" {
   start = Pose { x: 0, y: 0, axis: :across }
   upright = Pose { x: 0, y: 0, axis: :down }
   mover = Mover { length: 3, no_turns_in: Room { left: 0, top: 0, right: 4, bottom: 3 } }
-  expect explore(Floor(4, 3), mover, start).route_to(upright) is none
-  expect explore(Floor(5, 3), mover, start).moves_to(upright) == 5
+  expect explore(Floor(5, 3), mover, start).route_to(upright) is none
+  expect explore(Floor(6, 3), mover, start).moves_to(upright) == 7
 }

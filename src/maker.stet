@@ -129,7 +129,7 @@ fn with_pillar(edit rng: Rng, plan: Plan, squares: [Square]) -> Plan? {
   for square in rng.sample(squares, tries) {
     is_under_ladder = square.y == plan.start.y and square.x < plan.length
     if is_under_ladder or plan.floor.is_solid(square.tile()) { continue }
-    var draft = plan
+    var draft = copy plan
     draft.floor.set(square.tile(), true)
     if is_passable(draft) { return draft }
   }

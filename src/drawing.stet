@@ -1,0 +1,186 @@
+// The parts that the puzzle sheet and the key share. Houses and ladders are drawn in the floor's
+// own units, and pages in quarters of a millimeter.
+import markup
+import random
+import ./floor { Floor, Room, Square, Tile, half_width, square_size, tile_pitch }
+import ./ladder { Axis, Length, Move, Pose, radius }
+import ./puzzle { Plan }
+
+// This is 190 by 254 mm, which fits on both A4 and US Letter.
+pub const page_width = 760
+pub const page_height = 1016
+
+pub const ink = "#33303d"
+const wood = "#f6b73c"
+const swept = "#ff6f59"
+
+pub fn page(title: Str, content: Html) -> Text {
+  svg: Html = """
+    <svg xmlns="http://www.w3.org/2000/svg" width="190mm" height="254mm" viewBox="0 0 {page_width} {page_height}" font-family="Verdana, 'DejaVu Sans', sans-serif" fill="{ink}">
+    <title>{title}</title>
+    <rect width="{page_width}" height="{page_height}" fill="white"/>
+    {content}
+    </svg>
+
+    """
+  svg.xml()
+}
+
+pub data Point { x: Int, y: Int }
+
+pub fn center(tile: Tile) -> Point { Point { x: tile.x * tile_pitch, y: tile.y * tile_pitch } }
+
+fn first_end(pose: Pose) -> Point { center(Tile { x: 2 * pose.x + 1, y: 2 * pose.y + 1 }) }
+
+pub fn middle(pose: Pose, length: Length) -> Point {
+  center(Tile { x: 2 * pose.x + 1 + pose.span_x(length), y: 2 * pose.y + 1 + pose.span_y(length) })
+}
+
+// A ladder's exact shape, lying across with the center of its left end at (0, 0).
+pub fn capsule(length: Length) -> Html {
+  width = (length - 1) * square_size + 2 * radius
+  "<rect x='{-radius}' y='{-radius}' width='{width}' height='{2 * radius}' rx='{radius}'/>"
+}
+
+// The same shape with rails, rungs, and a dot at each end to swing about.
+pub fn wooden_ladder(length: Length) -> Html {
+  span = (length - 1) * square_size
+  holes = List.filled_by(span / 10 - 1, at => "M{6 + 10 * at} -3.4h8v6.8h-8z").join("")
+  """
+    <g fill="{wood}" stroke="#7a4a12" stroke-width="0.6">{capsule(length)}<path d="{holes}" fill="#fffaf0"/>
+    <circle r="1.8" fill="#d1342f"/><circle cx="{span}" r="1.8" fill="#d1342f"/></g>
+    """
+}
+
+pub fn placed(pose: Pose, shape: Html) -> Html {
+  at = first_end(pose)
+  angle = if pose.axis == :down { 90 } else { 0 }
+  "<g transform='translate({at.x} {at.y}) rotate({angle})'>{shape}</g>"
+}
+
+// The exact area that a swing covers: a quarter disc, grown by the ladder's radius. An arrow shows
+// which way a ladder that starts along `axis` goes.
+pub fn sweep(pivot: Point, length: Length, swing: Move, axis: Axis) -> Html {
+  span = (length - 1) * square_size
+  arc = span - 4
+
+  // It's drawn going from right to down, and then mirrored into place.
+  mirror = match axis {
+    :across => "{swing.dx} 0 0 {swing.dy}"
+    :down => "0 {swing.dy} {swing.dx} 0"
+  }
+
+  """
+    <g class="sweep" transform="matrix({mirror} {pivot.x} {pivot.y})">
+    <path d="M0 0H{span}A{span} {span} 0 0 1 0 {span}z" fill="{swept}" stroke="{swept}" stroke-width="{2 * radius}" stroke-linejoin="round" opacity="0.4"/>
+    <path transform="rotate(18)" d="M{arc} 0A{arc} {arc} 0 0 1 {(F64(arc) * 0.7071).to_fixed(1)} {(F64(arc) * 0.7071).to_fixed(1)}" fill="none" stroke="#b3251f" stroke-width="1.5"/>
+    <path transform="rotate(62)" d="M{arc - 4} 0h8l-4.5 7z" fill="#b3251f"/>
+    </g>
+    """
+}
+
+const names: List<Text> = [
+  "Kitchen", "Library", "Pantry", "Study", "Nursery", "Gallery", "Laundry", "Parlor", "Workshop",
+  "Bedroom", "Den", "Studio", "Bathroom", "Toy Room", "Lounge", "Office", "Gym", "Sunroom",
+  "Dairy", "Bakery", "Aviary", "Cloakroom", "Map Room", "Cat Room", "Tea Room", "Cinema",
+  "Lab", "Snug", "Larder", "Pottery", "Armory", "Vault",
+]
+
+// A name for each of the plan's rooms. They're shuffled, so a name says nothing about the answer.
+pub fn room_names(plan: Plan, seed: u32) -> Map<Room, Text> {
+  var rng = random.new(seed), shuffled = copy names, named = Map<Room, Text>()
+  rng.shuffle(edit shuffled)
+  for at, room in plan.rooms {
+    name = shuffled[at % names.size]
+    named[room] = if at < names.size { name } else { "{name} {at / names.size + 1}" }
+  }
+
+  named
+}
+
+// The floors, the grid, the room names, the mat, the walls and the pillars.
+pub fn house(plan: Plan, named: Map<Room, Text>) -> Html {
+  (width, height) = (plan.floor.width * square_size, plan.floor.height * square_size)
+  var grid = ""
+  for x in 0..width by square_size { grid.add("M{x} 0v{height}") }
+  for y in 0..height by square_size { grid.add("M0 {y}h{width}") }
+
+  labels = named.map((room, name) => label(plan, room, name))
+  mat = center(plan.mat.tile())
+  """
+    {floors(plan.rooms)}
+    <path d="{grid}" stroke="{ink}" stroke-opacity="0.2" stroke-width="0.4"/>
+    <g font-size="6.5" text-anchor="middle" fill="#6d6880">{labels}</g>
+    <rect x="{mat.x - 10}" y="{mat.y - 10}" width="20" height="20" rx="2" fill="#23864b"/>
+    <text x="{mat.x}" y="{mat.y + 3}" font-size="6" font-weight="bold" text-anchor="middle" fill="white">EXIT</text>
+    {obstacles(plan.floor)}
+    """
+}
+
+const tints: List<Text> = ["#fff3d1", "#dcefff", "#e2f5da", "#fde3e3", "#ece4fa", "#d8f3ee"]
+
+// Each room gets the tint that's least used by the rooms it touches, and then by the whole house.
+fn floors(rooms: [Room]) -> List<Html> {
+  var tinted = List<(Room, Text)>()
+  for room in rooms {
+    tint = tints.min_by(tint => {
+      alike = tinted.filter(each => each.1 == tint)
+      (alike.count(each => touches(each.0, room)), alike.size)
+    }) else panic("there are tints")
+
+    tinted.push((room, tint))
+  }
+
+  tinted.map(((room, tint)) => "<path d='{outline(room)}' fill='{tint}'/>")
+}
+
+fn touches(a: Room, b: Room) -> Bool {
+  a.left <= b.right and b.left <= a.right and a.top <= b.bottom and b.top <= a.bottom
+}
+
+pub fn outline(room: Room) -> Text {
+  (left, top) = (room.left * square_size, room.top * square_size)
+  "M{left} {top}H{room.right * square_size}V{room.bottom * square_size}H{left}z"
+}
+
+// A name is two squares wide. It goes as near the middle as it can, off the pillars and the start.
+fn label(plan: Plan, room: Room, name: Str) -> Html {
+  under_start = List.filled_by(plan.length, x => Square { x, y: plan.start.y })
+  taken = (plan.floor.pillars() + under_start).map(square => square.tile())
+  var spots = List<Tile>()
+  for row in room.top..room.bottom {
+    for x in 2 * room.left + 2..=2 * room.right - 2 { spots.push(Tile { x, y: 2 * row + 1 }) }
+  }
+
+  best = spots.min_by(
+    spot => (
+      taken.count(tile => tile.y == spot.y and (tile.x - spot.x).abs() <= 2),
+      (spot.x - room.left - room.right).abs() + (spot.y - room.top - room.bottom).abs(),
+    )
+  ) else panic("a room is at least two squares wide")
+  at = center(best)
+  "<text x='{at.x}' y='{at.y + 2}'>{name}</text>"
+}
+
+// Every solid tile of the house, at just the size that the ladder was kept clear of.
+fn obstacles(floor: Floor) -> Html {
+  var boxes = ""
+  for y in 0..=2 * floor.height {
+    for x in 0..=2 * floor.width {
+      if not floor.is_solid(Tile { x, y }) { continue }
+      at = center(Tile { x, y })
+      (across, down) = (half_width(x), half_width(y))
+      boxes.add("M{at.x - across} {at.y - down}H{at.x + across}V{at.y + down}H{at.x - across}z")
+    }
+  }
+
+  columns: List<Html> = floor.pillars().map(pillar => {
+    at = center(pillar.tile())
+    "<circle cx='{at.x}' cy='{at.y}' r='6.5'/><circle cx='{at.x}' cy='{at.y}' r='3.5'/>"
+  })
+
+  """
+    <path class="solid" d="{boxes}"/>
+    <g fill="#8a849c" stroke="#cfcbdb" stroke-width="0.8">{columns}</g>
+    """
+}

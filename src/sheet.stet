@@ -1,0 +1,71 @@
+// The page that a child gets: the floor plan, the rules, and ladders to cut out.
+import markup
+import ./drawing { capsule, ink, middle, page, page_width, placed, wooden_ladder }
+import ./floor { Room, square_size }
+import ./ladder { Length }
+import ./puzzle { Puzzle }
+
+pub fn draw(puzzle: Puzzle, named: Map<Room, Text>, caption: Str) -> Text {
+  plan = puzzle.plan
+
+  // The mat takes up one more square, on the right or at the bottom.
+  scale = 720.0 / F64((max(plan.floor.width, plan.floor.height) + 1) * square_size)
+  left = (F64(page_width) - scale * F64(max(plan.floor.width, plan.mat.x + 1) * square_size)) / 2.0
+  start = middle(plan.start, plan.length)
+  page(
+    "Carry the Ladder Through: {caption}",
+    """
+      <text x="380" y="42" font-size="32" font-weight="bold" text-anchor="middle">Carry the Ladder Through</text>
+      <text x="380" y="70" font-size="15" text-anchor="middle">Steer the ladder from START until one end is on the EXIT mat. Can you do it in {puzzle.key.size} moves?</text>
+      <g transform="translate({left.to_fixed(1)} 94) scale({scale.to_fixed(3)})">
+      {drawing.house(plan, named)}
+      <g fill="white" stroke="#b86e00" stroke-width="0.8" stroke-dasharray="2.5 1.5">{placed(plan.start, capsule(plan.length))}</g>
+      <text x="{start.x}" y="{start.y + 2}" font-size="7" font-weight="bold" text-anchor="middle" fill="#b86e00">START</text>
+      </g>
+      {cut_outs(plan.length, scale)}
+      {rules(plan.length)}
+      <text x="740" y="1008" font-size="10" text-anchor="end" fill="#6d6880">{caption}</text>
+      """,
+  )
+}
+
+// These have the plan's own scale, so they fit it however the page is printed.
+fn cut_outs(length: Length, scale: F64) -> Html {
+  left = 135.0 - scale * F64((length - 1) * square_size) / 2.0
+  ladders: List<Html> = [890, 952].map(y => """
+    <g transform="translate({left.to_fixed(1)} {y}) scale({scale.to_fixed(3)})">{wooden_ladder(length)}</g>
+    """)
+
+  """
+    <rect x="20" y="826" width="230" height="166" rx="10" fill="none" stroke="{ink}" stroke-dasharray="7 5"/>
+    <text x="135" y="850" font-size="12" font-weight="bold" text-anchor="middle">Cut out a ladder (and a spare)</text>
+    {ladders}
+    """
+}
+
+fn rules(length: Length) -> Html {
+  span = (length - 1) * square_size
+  scale = 54.0 / F64(span)
+  ladder = wooden_ladder(length)
+  sweep = drawing.sweep(drawing.Point { x: 0, y: 0 }, length, :swing_down_right, :across)
+  arrows: List<Html> = [(0, span / 2 + 10), (180, span / 2 + 10), (90, 10), (270, 10)].map(
+    ((angle, from)) => """
+      <path transform="translate({span / 2} 0) rotate({angle}) translate({from} 0)" d="M0 -1h6v-3l6 4l-6 4v-3h-6z"/>
+      """
+  )
+
+  """
+    <g transform="translate(361 864) scale({scale.to_fixed(3)})">{ladder}{arrows}</g>
+    <g transform="translate(595 836) scale({scale.to_fixed(3)})">
+    {sweep}
+    <g opacity="0.45">{ladder}</g><g transform="rotate(90)">{ladder}</g>
+    </g>
+    <g font-size="12" text-anchor="middle">
+    <text x="388" y="924"><tspan font-weight="bold">Slide</tspan> it one square:</text>
+    <text x="388" y="941">forward, back or sideways.</text>
+    <text x="622" y="924">Or hold a red dot still, and</text>
+    <text x="622" y="941"><tspan font-weight="bold">swing</tspan> it a quarter turn.</text>
+    <text x="505" y="976" font-weight="bold">It may never touch a wall or a pillar, even partway round!</text>
+    </g>
+    """
+}

@@ -98,7 +98,7 @@ pub fn room_names(plan: Plan, seed: u32) -> Map<Room, Text> {
   named
 }
 
-// The floors, the grid, the room names, the mat, the walls and the pillars.
+// The grid, the room names, the mat, the walls and the pillars. Each page tints the rooms itself.
 pub fn house(plan: Plan, named: Map<Room, Text>) -> Html {
   (width, height) = (plan.floor.width * square_size, plan.floor.height * square_size)
   var grid = ""
@@ -108,34 +108,12 @@ pub fn house(plan: Plan, named: Map<Room, Text>) -> Html {
   labels = named.map((room, name) => label(plan, room, name))
   mat = center(plan.mat.tile())
   """
-    {floors(plan.rooms)}
     <path d="{grid}" stroke="{ink}" stroke-opacity="0.2" stroke-width="0.4"/>
     <g font-size="6.5" text-anchor="middle" fill="#6d6880">{labels}</g>
     <rect x="{mat.x - 10}" y="{mat.y - 10}" width="20" height="20" rx="2" fill="#23864b"/>
     <text x="{mat.x}" y="{mat.y + 3}" font-size="6" font-weight="bold" text-anchor="middle" fill="white">EXIT</text>
     {obstacles(plan.floor)}
     """
-}
-
-const tints: List<Text> = ["#fff3d1", "#dcefff", "#e2f5da", "#fde3e3", "#ece4fa", "#d8f3ee"]
-
-// Each room gets the tint that's least used by the rooms it touches, and then by the whole house.
-fn floors(rooms: [Room]) -> List<Html> {
-  var tinted = List<(Room, Text)>()
-  for room in rooms {
-    tint = tints.min_by(tint => {
-      alike = tinted.filter(each => each.1 == tint)
-      (alike.count(each => touches(each.0, room)), alike.size)
-    }) else panic("there are tints")
-
-    tinted.push((room, tint))
-  }
-
-  tinted.map(((room, tint)) => "<path d='{outline(room)}' fill='{tint}'/>")
-}
-
-fn touches(a: Room, b: Room) -> Bool {
-  a.left <= b.right and b.left <= a.right and a.top <= b.bottom and b.top <= a.bottom
 }
 
 pub fn outline(room: Room) -> Text {

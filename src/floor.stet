@@ -32,6 +32,29 @@ pub fn Room.width(self) -> Int { @right - @left }
 pub fn Room.height(self) -> Int { @bottom - @top }
 pub fn Room.has(self, x: Int, y: Int) -> Bool { @left <= x < @right and @top <= y < @bottom }
 
+pub fn Room.overlaps(self, other: Room) -> Bool {
+  @left < other.right and other.left < @right and @top < other.bottom and other.top < @bottom
+}
+
+// The least rectangle that holds both.
+pub fn Room.joined(self, other: Room) -> Room {
+  Room {
+    left: min(@left, other.left),
+    top: min(@top, other.top),
+    right: max(@right, other.right),
+    bottom: max(@bottom, other.bottom),
+  }
+}
+
+pub fn Room.squares(self) -> List<Square> {
+  var squares = List<Square>()
+  for y in @top..@bottom {
+    for x in @left..@right { squares.push(Square { x, y }) }
+  }
+
+  squares
+}
+
 pub fn Square.tile(self) -> Tile { Tile { x: 2 * @x + 1, y: 2 * @y + 1 } }
 
 pub fn Tile.is_square(self) -> Bool { @x % 2 != 0 and @y % 2 != 0 }

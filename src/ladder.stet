@@ -2,7 +2,7 @@
 //
 // A ladder is a line from the middle of one square to the middle of another, and everything within
 // `radius` of that line. So its ends are round, and it swings about the center of one of them.
-import ./floor { Coordinate, Floor, Square, Tile, half_width, square_size, tile_pitch }
+import ./floor { Coordinate, Floor, Room, Tile, half_width, square_size, tile_pitch }
 
 pub const radius = 6
 
@@ -34,6 +34,10 @@ pub fn Pose.span_x(self, length: Length) -> Int {
 
 pub fn Pose.span_y(self, length: Length) -> Int {
   if @axis == :down { length - 1 } else { 0 }
+}
+
+pub fn Pose.area(self, length: Length) -> Room {
+  Room { left: @x, top: @y, right: @x + @span_x(length) + 1, bottom: @y + @span_y(length) + 1 }
 }
 
 // The square of the end that stays still in a swing, as a tile.

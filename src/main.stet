@@ -1,10 +1,11 @@
 import cli
 import io
 import ./drawing
+import ./key
 import ./maker { Level }
 import ./sheet
 
-// Makes a maze for a paper ladder, and saves it as an SVG page to print.
+// Makes a maze for a paper ladder, and saves it and its key as SVG pages to print.
 data Options {
   level: Level = :medium,  // how large a house, and how many side rooms
   seed: u32?,              // which puzzle to make; a random one if it's left out
@@ -28,7 +29,8 @@ fn run(options: Options) {
   caption = "level {options.level.name}, seed {seed}"
   stem = "ladder-{options.level.name}-{seed}"
   io.save("{folder}/{stem}-plan.svg", sheet.draw(puzzle, named, caption))
-  Console.print("Saved {stem}-plan.svg. The best way out takes {puzzle.key.size} moves.")
+  io.save("{folder}/{stem}-key.svg", key.draw(puzzle, named, caption))
+  Console.print("Saved {stem}-plan.svg and {stem}-key.svg ({puzzle.key.size} moves).")
 }
 
 fn main() -> u8 {

@@ -11,8 +11,11 @@ test "it saves the pages in a new folder, and the same ones for the same seed" w
     expect ran.exit_code == 0 and ran.stdout.starts_with("Saved ladder-easy-7-plan.svg")
     expect run_command("-l easy -s 7") == ran
 
-    page = read_file("class/monday/ladder-easy-7-plan.svg") else panic("it wasn't saved")
-    expect page.starts_with("<svg") and read_file("ladder-easy-7-plan.svg") == page
+    for name in ["ladder-easy-7-plan.svg", "ladder-easy-7-key.svg"] {
+      page = read_file("class/monday/{name}") else panic("it wasn't saved")
+      expect page.starts_with("<svg") and read_file("./{name}") == page
+      expect page.contains("The Key") == name.contains("key")
+    }
   })
 }
 

@@ -109,7 +109,7 @@ fn force(edit rng: Rng, detour: Detour, edit plan: Plan) -> Bool {
       }
 
       turn = shortcut.first_where(step => turns_near(step, plan.length, detour)) else break
-      squares = squares_swept(turn, plan.length).filter(at => detour.from.has(at.x, at.y))
+      squares = turn.area(plan.length).squares().filter(at => detour.from.has(at.x, at.y))
       draft = with_pillar(edit rng, draft, squares) else break
     }
   }
@@ -119,7 +119,7 @@ fn force(edit rng: Rng, detour: Detour, edit plan: Plan) -> Bool {
 
 // Adds the pillar that makes the key longest, out of a few that stand in its way.
 fn lengthen(edit rng: Rng, edit plan: Plan) {
-  squares = key_of(plan).flat_map(step => squares_swept(step, plan.length))
+  squares = key_of(plan).flat_map(step => step.area(plan.length).squares())
   drafts = List.filled_by(tries, _ => with_pillar(edit rng, plan, squares)).filter_map(each => each)
   if drafts.max_by(draft => key_of(draft).size) is some(best) { plan = best }
 }
@@ -144,20 +144,6 @@ fn is_passable(plan: Plan) -> Bool {
 }
 
 fn turns_near(step: Step, length: Length, detour: Detour) -> Bool {
-  step.move.is_swing and squares_swept(step, length).any(at => {
-    detour.from.has(at.x, at.y) or detour.side_room.has(at.x, at.y)
-  })
-}
-
-// The rectangle around a move. A swing may miss its far corner.
-fn squares_swept(step: Step, length: Length) -> List<Square> {
-  (from, to) = (step.from, step.to)
-  var squares = List<Square>()
-  for y in min(from.y, to.y)..=max(from.y + from.span_y(length), to.y + to.span_y(length)) {
-    for x in min(from.x, to.x)..=max(from.x + from.span_x(length), to.x + to.span_x(length)) {
-      squares.push(Square { x, y })
-    }
-  }
-
-  squares
+  area = step.area(length)
+  step.move.is_swing and (area.overlaps(detour.from) or area.overlaps(detour.side_room))
 }

@@ -4,6 +4,9 @@ import ./ladder { Length, Move, Pose, has_room }
 
 pub data Step { from: Pose, move: Move, to: Pose }
 
+// The rectangle around a move. A swing may miss its far corner.
+pub fn Step.area(self, length: Length) -> Room { @from.area(length).joined(@to.area(length)) }
+
 // Whether this is a swing whose middle is in the room. Brushing through a doorway doesn't count.
 pub fn Step.turns_in(self, length: Length, room: Room) -> Bool {
   pivot = @from.pivot(length, @move)

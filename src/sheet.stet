@@ -1,6 +1,6 @@
 // The page that a child gets: the floor plan, the rules, and ladders to cut out.
 import markup
-import ./drawing { capsule, ink, middle, page, page_width, placed, wooden_ladder }
+import ./drawing { capsule, ink, middle, outline, page, page_width, placed, wooden_ladder }
 import ./floor { Room, square_size }
 import ./ladder { Length }
 import ./puzzle { Puzzle }
@@ -18,6 +18,7 @@ pub fn draw(puzzle: Puzzle, named: Map<Room, Text>, caption: Str) -> Text {
       <text x="380" y="42" font-size="32" font-weight="bold" text-anchor="middle">Carry the Ladder Through</text>
       <text x="380" y="70" font-size="15" text-anchor="middle">Steer the ladder from START until one end is on the EXIT mat. Can you do it in {puzzle.key.size} moves?</text>
       <g transform="translate({left.to_fixed(1)} 94) scale({scale.to_fixed(3)})">
+      {floors(plan.rooms)}
       {drawing.house(plan, named)}
       <g fill="white" stroke="#b86e00" stroke-width="0.8" stroke-dasharray="2.5 1.5">{placed(plan.start, capsule(plan.length))}</g>
       <text x="{start.x}" y="{start.y + 2}" font-size="7" font-weight="bold" text-anchor="middle" fill="#b86e00">START</text>
@@ -27,6 +28,27 @@ pub fn draw(puzzle: Puzzle, named: Map<Room, Text>, caption: Str) -> Text {
       <text x="740" y="1008" font-size="10" text-anchor="end" fill="#6d6880">{caption}</text>
       """,
   )
+}
+
+const tints: List<Text> = ["#fff3d1", "#dcefff", "#e2f5da", "#fde3e3", "#ece4fa", "#d8f3ee"]
+
+// Each room gets the tint that's least used by the rooms it touches, and then by the whole house.
+fn floors(rooms: [Room]) -> List<Html> {
+  var tinted = List<(Room, Text)>()
+  for room in rooms {
+    tint = tints.min_by(tint => {
+      alike = tinted.filter(each => each.1 == tint)
+      (alike.count(each => touches(each.0, room)), alike.size)
+    }) else panic("there are tints")
+
+    tinted.push((room, tint))
+  }
+
+  tinted.map(((room, tint)) => "<path d='{outline(room)}' fill='{tint}'/>")
+}
+
+fn touches(a: Room, b: Room) -> Bool {
+  a.left <= b.right and b.left <= a.right and a.top <= b.bottom and b.top <= a.bottom
 }
 
 // These have the plan's own scale, so they fit it however the page is printed.

@@ -4,7 +4,9 @@ set -eu
 
 for level in easy medium hard; do
   "$PROGRAM" --level "$level" --seed 4294967295 --out pages
-  tail -n 1 "pages/ladder-$level-4294967295-plan.svg" | grep -qx '</svg>'
+  for page in plan key; do
+    tail -n 1 "pages/ladder-$level-4294967295-$page.svg" | grep -qx "</svg>"
+  done
 done
 
 "$PROGRAM" --help | grep -q usage

@@ -1,0 +1,169 @@
+// The answer page: a map of the whole route, and then each stage with its positions numbered.
+import markup
+import ./drawing { capsule, center, ink, middle, outline, page, placed, wooden_ladder }
+import ./floor { Room, square_size }
+import ./ladder { Length, Pose }
+import ./puzzle { Puzzle }
+import ./search { Step }
+import ./stages { Stage }
+
+const ladder_color = "#b86e00"
+const walker_color = "#1668c7"
+const side_room_tint = "#e9d8fa"
+const side_room_color = "#9b2fc9"
+
+pub fn draw(puzzle: Puzzle, named: Map<Room, Text>, caption: Str) -> Text {
+  page(
+    "Key to Carry the Ladder Through: {caption}",
+    """
+      <defs><g id="house">{floors(puzzle)}{drawing.house(puzzle.plan, named)}</g></defs>
+      {overview(puzzle)}
+      {summary(puzzle, named)}
+      {panels(puzzle, named)}
+      <text x="740" y="1008" font-size="10" text-anchor="end" fill="#6d6880">{caption}</text>
+      """,
+  )
+}
+
+fn floors(puzzle: Puzzle) -> List<Html> {
+  puzzle.plan.rooms.map(room => {
+    tint = if puzzle.side_rooms.has(room) { side_room_tint } else { "#fffcf3" }
+    "<path d='{outline(room)}' fill='{tint}' stroke='#c9c4d6' stroke-width='0.8'/>"
+  })
+}
+
+fn overview(puzzle: Puzzle) -> Html {
+  plan = puzzle.plan
+  size = (max(plan.floor.width, plan.floor.height) + 1) * square_size + 8
+  ladder = wooden_ladder(plan.length)
+  """
+    <svg x="16" y="12" width="370" height="370" viewBox="-4 -4 {size} {size}">
+    <use href="#house"/>
+    {sweeps(puzzle.key, plan.length)}
+    {placed(plan.start, ladder)}
+    <g fill="none" stroke-width="2.2" stroke-linecap="round" stroke-linejoin="round">
+    <polyline points="{trail(puzzle.key, plan.length)}" stroke="{ladder_color}"/>
+    <polyline points="{trail(puzzle.walk, 1)}" stroke="{walker_color}" stroke-dasharray="0.1 4.9" stroke-width="3"/>
+    </g>
+    </svg>
+    """
+}
+
+fn poses(steps: [Step]) -> List<Pose> { [steps[0].from] + steps.map(step => step.to) }
+
+fn trail(steps: [Step], length: Length) -> Text {
+  poses(steps).map(pose => middle(pose, length)).map(at => "{at.x},{at.y}").join(" ")
+}
+
+fn sweeps(steps: [Step], length: Length) -> List<Html> {
+  steps.filter(step => step.move.is_swing).map(step => {
+    drawing.sweep(center(step.from.pivot(length, step.move)), length, step.move, step.from.axis)
+  })
+}
+
+fn summary(puzzle: Puzzle, named: Map<Room, Text>) -> Html {
+  swings = puzzle.key.count(step => step.move.is_swing)
+  sample = drawing.sweep(drawing.Point { x: 0, y: 0 }, 3, :swing_down_right, :across)
+  turns = puzzle.side_rooms.map(room => {
+    at = puzzle.key.find_where(step => step.turns_in(puzzle.plan.length, room))
+      else panic("the key turns in every side room")
+    (at + 1, named[room])
+  })
+
+  line_height = min(17, 120 / turns.size)
+  var rooms = List<Html>()
+  for line, (move, name) in turns.sorted() {
+    rooms.push("<text x='446' y='{270 + line * line_height}'>the {name}, at move {move}</text>")
+  }
+
+  """
+    <text x="404" y="44" font-size="30" font-weight="bold">The Key</text>
+    <g font-size="13">
+    <text x="404" y="72">The fewest moves: <tspan font-weight="bold">{puzzle.key.size}</tspan>, with {swings.with_noun("swing", "swings")}.</text>
+    <path d="M404 102h30" stroke="{ladder_color}" stroke-width="3"/>
+    <text x="446" y="107">The trail of the ladder's middle</text>
+    <path d="M406 134h28" stroke="{walker_color}" stroke-width="4" stroke-dasharray="0.1 6.5" stroke-linecap="round"/>
+    <text x="446" y="139">A shortest walk, of {puzzle.walk.size} steps</text>
+    <g transform="translate(409 157) scale(0.5)">{sample}</g>
+    <text x="446" y="172">The area that a swing sweeps</text>
+    <circle cx="419" cy="200" r="10" fill="white" stroke="{ink}"/>
+    <text x="419" y="204" font-size="11" font-weight="bold" text-anchor="middle">7</text>
+    <text x="446" y="205">The ladder's middle, after 7 moves</text>
+    <rect x="406" y="224" width="26" height="26" fill="{side_room_tint}"/>
+    <text x="446" y="234">No shortest walk comes in here, but</text>
+    <text x="446" y="251">the ladder has to. It turns in</text>
+    <g font-weight="bold" fill="{side_room_color}">{rooms}</g>
+    </g>
+    """
+}
+
+// Each panel is drawn in a cell of this size, and they're scaled together to fill the page.
+const cell_width = 200
+const cell_height = 216
+const panels_width = 730
+const panels_height = 606
+
+fn panels(puzzle: Puzzle, named: Map<Room, Text>) -> Html {
+  all_stages = stages.split(puzzle.key, puzzle.plan.length)
+  count = all_stages.size
+  columns = List.filled_by(count, n => n + 1).max_by(n => scale_for(count, n))
+    else panic("a key has a move")
+  scale = scale_for(count, columns)
+  left = 20.0 + (F64(panels_width) - scale * F64(columns * cell_width)) / 2.0
+  var cells = List<Html>()
+  for at, stage in all_stages {
+    (x, y) = (at % columns * cell_width, at / columns * cell_height)
+    cells.push("<g transform='translate({x} {y})'>{panel(puzzle, named, stage)}</g>\n")
+  }
+
+  "<g transform='translate({left.to_fixed(1)} 392) scale({scale.to_fixed(3)})'>{cells}</g>"
+}
+
+fn scale_for(count: Int, columns: Int) -> F64 {
+  min(
+    F64(panels_width) / F64(columns * cell_width),
+    F64(panels_height) / F64(count.ceil_div(columns) * cell_height),
+  )
+}
+
+fn panel(puzzle: Puzzle, named: Map<Room, Text>, stage: Stage) -> Html {
+  (floor, length) = (puzzle.plan.floor, puzzle.plan.length)
+  window = stages.window(length)
+  left = window_start(stage.area.left, stage.area.right, window, floor.width)
+  top = window_start(stage.area.top, stage.area.bottom, window, floor.height)
+  size = window * square_size + 8
+
+  positions = poses(stage.steps)
+  outlines = positions.map(pose => placed(pose, capsule(length)))
+  var numbers = List<Html>()
+  for at, pose in positions { numbers.push(number(stage.first + at, pose, length)) }
+
+  turn = puzzle.side_rooms.first_where(room => stage.steps.any(step => step.turns_in(length, room)))
+  note = if turn is some(room) { "Turn in the {named[room]}" } else { "" }
+  """
+    <text y="13" font-size="11" font-weight="bold">{stage.first} to {stage.first + stage.steps.size}</text>
+    <text x="190" y="13" font-size="10" text-anchor="end" fill="{side_room_color}">{note}</text>
+    <svg y="18" width="190" height="190" viewBox="{left * square_size - 4} {top * square_size - 4} {size} {size}">
+    <use href="#house"/>
+    <g fill="#ffd98a" fill-opacity="0.55" stroke="{ladder_color}" stroke-width="0.7">{outlines}</g>
+    {sweeps(stage.steps, length)}
+    {placed(positions[positions.size - 1], wooden_ladder(length))}
+    <polyline points="{trail(stage.steps, length)}" fill="none" stroke="{ink}" stroke-width="1.2"/>
+    <g font-weight="bold" text-anchor="middle">{numbers}</g>
+    </svg>
+    <rect y="18" width="190" height="190" fill="none" stroke="#a9a4b8"/>
+    """
+}
+
+// Centers a window on the squares from `low` up to `high`, but wastes none of it outside the house.
+fn window_start(low: Int, high: Int, window: Int, house: Int) -> Int {
+  max(min((low + high - window) / 2, max(house, high) - window), 0)
+}
+
+fn number(moves: Int, pose: Pose, length: Length) -> Html {
+  at = middle(pose, length)
+  size = if moves < 100 { 11 } else { 8 }
+  """
+    <g class="position" transform="translate({at.x} {at.y})"><circle r="8.8" fill="white" stroke="{ink}" stroke-width="0.7"/><text y="3.8" font-size="{size}">{moves}</text></g>
+    """
+}

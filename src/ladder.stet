@@ -4,6 +4,8 @@
 // `radius` of that line. So its ends are round, and it swings about the center of one of them.
 import ./floor { Coordinate, Floor, Room, Tile, half_width, square_size, tile_pitch }
 
+part proofs/ladder
+
 pub const radius = 6
 
 // How many squares a ladder covers. A walker is a ladder that covers one.
@@ -49,6 +51,14 @@ pub fn Pose.pivot(self, length: Length, swing: Move) -> Tile {
 
 // Where a move would end if nothing were in the way, or none if that's off the grid.
 pub fn Pose.after(self, length: Length, move: Move) -> Pose? {
+  claim if result is some(to) {
+    if move.is_swing {
+      to.axis != @axis and to.pivot(length, move) == @pivot(length, move)
+    } else {
+      to.axis == @axis and to.x == @x + move.dx and to.y == @y + move.dy
+    }
+  }
+
   (x, y, axis) = if not move.is_swing {
     (@x + move.dx, @y + move.dy, @axis)
   } else if @axis == :across {
@@ -62,6 +72,8 @@ pub fn Pose.after(self, length: Length, move: Move) -> Pose? {
 
 // Whether the ladder touches nothing solid, from the start of the move to its end.
 pub fn has_room(floor: Floor, length: Length, from: Pose, move: Move) -> Bool {
+  claim result == is_clear(floor, length, from, move)
+
   if move.is_swing {
     has_room_to_swing(floor, length, from.pivot(length, move), move)
   } else {
@@ -102,3 +114,97 @@ fn is_within_reach(length: Length, i: Int, j: Int) -> Bool {
 
 // The distance from the middle of a square to the near side of the tile that's so many tiles away.
 fn gap(tiles: Int) -> Int { max(tiles * tile_pitch - half_width(tiles + 1), 0) }
+
+pub spec fn is_clear(floor: Floor, length: Length, from: Pose, move: Move) -> Bool {
+  every tile: Tile {
+    if is_in_the_way(length, from, move, tile) { not floor.is_solid(tile) }
+  }
+}
+
+spec fn is_in_the_way(length: Length, from: Pose, move: Move, tile: Tile) -> Bool {
+  if move.is_swing {
+    pivot = from.pivot(length, move)
+    i = if move.dx > 0 { tile.x - pivot.x } else { pivot.x - tile.x }
+    j = if move.dy > 0 { tile.y - pivot.y } else { pivot.y - tile.y }
+    0 <= i < 2 * length - 1 and 0 <= j < 2 * length - 1 and is_within_reach(length, i, j)
+  } else {
+    2 * (from.x + min(move.dx, 0))
+        < tile.x
+        < 2 * (from.x + from.span_x(length) + max(move.dx, 0) + 1)
+      and 2 * (from.y + min(move.dy, 0))
+        < tile.y
+        < 2 * (from.y + from.span_y(length) + max(move.dy, 0) + 1)
+  }
+}
+
+// The rest states the rule in terms of shapes, and not of tiles. A point is (x / scale, y / scale),
+// so it can be as fine as you like.
+
+// Whether the line down the ladder's middle passes over a point at some moment of the move.
+spec fn is_passed_over(length: Length, from: Pose, move: Move, scale: Int, x: Int, y: Int) -> Bool {
+  square = square_size * scale
+  if move.is_swing {
+    pivot = from.pivot(length, move)
+    (across, down) = (x - pivot.x * tile_pitch * scale, y - pivot.y * tile_pitch * scale)
+    span = (length - 1) * square
+    across * move.dx >= 0 and down * move.dy >= 0 and across * across + down * down <= span * span
+  } else {
+    (across, down) =
+      (x - (2 * from.x + 1) * tile_pitch * scale, y - (2 * from.y + 1) * tile_pitch * scale)
+    min(move.dx, 0) * square <= across <= (from.span_x(length) + max(move.dx, 0)) * square
+      and min(move.dy, 0) * square <= down <= (from.span_y(length) + max(move.dy, 0)) * square
+  }
+}
+
+spec fn is_in_tile(index: Int, scale: Int, at: Int) -> Bool {
+  (index * tile_pitch - half_width(index)) * scale
+    <= at
+    <= (index * tile_pitch + half_width(index)) * scale
+}
+
+// If a move has room, then no point of the ladder is ever in a wall or a pillar, or on its edge.
+pub proof fn never_touches(
+  floor: Floor,
+  length: Length,
+  from: Pose,
+  move: Move,
+  tile: Tile,
+  scale: Int,
+  x: Int,
+  y: Int,
+  dx: Int,
+  dy: Int,
+) {
+  require scale >= 1, is_clear(floor, length, from, move), floor.is_solid(tile)
+  require is_passed_over(length, from, move, scale, x, y)
+  require dx * dx + dy * dy <= (radius * scale) * (radius * scale)
+  claim not (is_in_tile(tile.x, scale, x + dx) and is_in_tile(tile.y, scale, y + dy))
+
+  if is_in_tile(tile.x, scale, x + dx) and is_in_tile(tile.y, scale, y + dy) {
+    within_circle(dx, dy, radius * scale)
+    if move.is_swing {
+      swing_meets(length, from, move, tile, scale, x, y, dx, dy)
+    } else {
+      left = 2 * (from.x + min(move.dx, 0)) + 1
+      top = 2 * (from.y + min(move.dy, 0)) + 1
+      stays_between(
+        left,
+        2 * (from.x + from.span_x(length) + max(move.dx, 0)) + 1,
+        tile.x,
+        scale,
+        x,
+        dx,
+      )
+      stays_between(
+        top,
+        2 * (from.y + from.span_y(length) + max(move.dy, 0)) + 1,
+        tile.y,
+        scale,
+        y,
+        dy,
+      )
+    }
+
+    prove is_in_the_way(length, from, move, tile)
+  }
+}

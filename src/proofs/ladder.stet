@@ -1,0 +1,121 @@
+part of ladder
+
+// A swing can only meet the tiles that `has_room` looks at.
+proof fn swing_meets(
+  length: Length,
+  from: Pose,
+  swing: Move,
+  tile: Tile,
+  scale: Int,
+  x: Int,
+  y: Int,
+  dx: Int,
+  dy: Int,
+) {
+  require scale >= 1, swing.is_swing, is_passed_over(length, from, swing, scale, x, y)
+  require dx * dx + dy * dy <= (radius * scale) * (radius * scale)
+  require is_in_tile(tile.x, scale, x + dx), is_in_tile(tile.y, scale, y + dy)
+  claim is_in_the_way(length, from, swing, tile)
+
+  pivot = from.pivot(length, swing)
+  (across, down) = (x - pivot.x * tile_pitch * scale, y - pivot.y * tile_pitch * scale)
+  span = (length - 1) * (square_size * scale)
+  within_circle(dx, dy, radius * scale)
+  within_circle(across, down, span)
+  triangle(across, down, span, dx, dy, radius * scale)
+
+  i = if swing.dx > 0 { tile.x - pivot.x } else { pivot.x - tile.x }
+  j = if swing.dy > 0 { tile.y - pivot.y } else { pivot.y - tile.y }
+  crosses_gap(length, pivot.x, swing.dx > 0, tile.x, i, scale, across, dx)
+  crosses_gap(length, pivot.y, swing.dy > 0, tile.y, j, scale, down, dy)
+  unscale(
+    gap(i),
+    gap(j),
+    (length - 1) * square_size + radius,
+    scale,
+    across + dx,
+    down + dy,
+    span + radius * scale,
+  )
+}
+
+// Along one axis, a point of the ladder that's in a tile is at least that tile's gap from the
+// pivot.
+proof fn crosses_gap(
+  length: Length,
+  pivot: Int,
+  is_forward: Bool,
+  tile: Int,
+  tiles: Int,
+  scale: Int,
+  at: Int,
+  offset: Int,
+) {
+  require scale >= 1, pivot % 2 == 1, -radius * scale <= offset <= radius * scale
+  require 0 <= (if is_forward { at } else { -at }) <= (length - 1) * (square_size * scale)
+  require is_in_tile(tile, scale, pivot * tile_pitch * scale + at + offset)
+  require tiles == if is_forward { tile - pivot } else { pivot - tile }
+  claim 0 <= tiles < 2 * length - 1
+  claim gap(tiles) * scale <= (at + offset).abs()
+
+  far = if is_forward { pivot + 2 * (length - 1) } else { pivot - 2 * (length - 1) }
+  stays_between(
+    min(pivot, far),
+    max(pivot, far),
+    tile,
+    scale,
+    pivot * tile_pitch * scale + at,
+    offset,
+  )
+  prove half_width(tile) == half_width(tiles + 1)
+}
+
+// The ladder is thin enough to miss the walls on each side of the squares that it's in.
+proof fn stays_between(low: Int, high: Int, tile: Int, scale: Int, at: Int, offset: Int) {
+  require scale >= 1, low % 2 != 0, high % 2 != 0, -radius * scale <= offset <= radius * scale
+  require low * tile_pitch * scale <= at <= high * tile_pitch * scale
+  require is_in_tile(tile, scale, at + offset)
+  claim low <= tile <= high
+
+  if tile > high {
+    mul_monotonic(high * tile_pitch + radius + 1, tile * tile_pitch - half_width(tile), scale)
+  }
+
+  if tile < low {
+    mul_monotonic(tile * tile_pitch + half_width(tile), low * tile_pitch - radius - 1, scale)
+  }
+}
+
+proof fn unscale(a: Int, b: Int, reach: Int, scale: Int, x: Int, y: Int, scaled_reach: Int) {
+  require scale >= 1, a >= 0, b >= 0, a * scale <= x.abs(), b * scale <= y.abs()
+  require scaled_reach == reach * scale, x * x + y * y <= scaled_reach * scaled_reach
+  claim a * a + b * b <= reach * reach
+
+  squares_in_order(a * scale, x.abs())
+  squares_in_order(b * scale, y.abs())
+  prove (a * a + b * b) * (scale * scale) <= (reach * reach) * (scale * scale)
+  if a * a + b * b > reach * reach {
+    mul_monotonic(reach * reach + 1, a * a + b * b, scale * scale)
+  }
+}
+
+proof fn triangle(a: Int, b: Int, long: Int, c: Int, d: Int, short: Int) {
+  require long >= 0, short >= 0, a * a + b * b <= long * long, c * c + d * d <= short * short
+  claim (a + c) * (a + c) + (b + d) * (b + d) <= (long + short) * (long + short)
+
+  (dot, cross) = (a * c + b * d, a * d - b * c)
+  prove dot * dot + cross * cross == (a * a + b * b) * (c * c + d * d)
+  mul_monotonic(a * a + b * b, long * long, c * c + d * d)
+  mul_monotonic(c * c + d * d, short * short, long * long)
+  within_circle(dot, cross, long * short)
+}
+
+proof fn within_circle(x: Int, y: Int, reach: Int) {
+  require reach >= 0, x * x + y * y <= reach * reach
+  claim -reach <= x <= reach and -reach <= y <= reach
+}
+
+proof fn squares_in_order(a: Int, b: Int) {
+  require 0 <= a <= b
+  claim a * a <= b * b
+}

@@ -108,6 +108,9 @@ fn has_room_to_swing(floor: Floor, length: Length, pivot: Tile, swing: Move) -> 
 
 // Whether a swing reaches the nearest corner of the tile that's i and j tiles from its pivot.
 fn is_within_reach(length: Length, i: Int, j: Int) -> Bool {
+  require 0 <= i < 2 * length and 0 <= j < 2 * length
+  claim never panics
+
   reach = (length - 1) * square_size + radius
   gap(i) * gap(i) + gap(j) * gap(j) <= reach * reach
 }

@@ -1,7 +1,9 @@
 // The rule for which plans are kept. Only this module can make a Puzzle.
 import ./floor { Coordinate, Floor, Room, Square }
 import ./ladder { Length, Pose }
-import ./search { Mover, Reach, Step, explore, walker }
+import ./search { Mover, Reach, Step, explore, is_route, pose_after, walker }
+
+part proofs/puzzle
 
 pub data Plan {
   floor: Floor,
@@ -21,6 +23,14 @@ fn standing(x: Coordinate, y: Coordinate) -> Pose { Pose { x, y, axis: :across }
 
 // The ladder's shortest way out.
 pub fn Plan.route(self, no_turns_in: Room?) -> List<Step>? {
+  spec mover = Mover { length: @length, no_turns_in }
+  claim if result is some(route) { is_route(@floor, mover, @start, route, @finish) }
+  claim every other: List<Step> {
+    if is_route(@floor, mover, @start, other, @finish) {
+      result is some(route) and route.size <= other.size
+    }
+  }
+
   explore(@floor, Mover { length: @length, no_turns_in }, @start).route_to(@finish)
 }
 
@@ -31,6 +41,51 @@ pub type Puzzle {
   // The rooms that the ladder has to turn in, and that no shortest walk enters.
   pub readonly side_rooms: List<Room>,
 }
+  // The key gets the ladder out by legal moves, and no way out is shorter.
+  claim is_way_out(@plan, @key)
+  claim every route: List<Step> {
+    if is_way_out(@plan, route) { @key.size <= route.size }
+  }
+
+  // The same goes for the walk.
+  claim is_walk(@plan, @walk)
+  claim every other: List<Step> {
+    if is_walk(@plan, other) { @walk.size <= other.size }
+  }
+
+  // Every way out turns in each side room, and no shortest walk sets foot in one.
+  claim @side_rooms.size > 0
+  claim every room in @side_rooms {
+    @plan.rooms.has(room) and is_needed(@plan, room) and is_avoided(@plan, room, @walk.size)
+  }
+
+pub spec fn is_way_out(plan: Plan, route: [Step]) -> Bool {
+  is_route(plan.floor, Mover { length: plan.length }, plan.start, route, plan.finish)
+}
+
+pub spec fn is_walk(plan: Plan, walk: [Step]) -> Bool {
+  is_route(plan.floor, walker, plan.walk_start(), walk, plan.walk_end())
+}
+
+pub spec fn is_needed(plan: Plan, room: Room) -> Bool {
+  every route: List<Step> {
+    if is_way_out(plan, route) {
+      any step in route { step.turns_in(plan.length, room) }
+    }
+  }
+}
+
+pub spec fn is_avoided(plan: Plan, room: Room, steps: Int) -> Bool {
+  every walk: List<Step> {
+    if is_walk(plan, walk) and walk.size <= steps { stays_out(plan, walk, room) }
+  }
+}
+
+spec fn stays_out(plan: Plan, walk: [Step], room: Room) -> Bool {
+  every steps in 0..=walk.size { not is_in(pose_after(plan.walk_start(), walk, steps), room) }
+}
+
+spec fn is_in(pose: Pose, room: Room) -> Bool { room.has(pose.x, pose.y) }
 
 // Returns none unless the ladder can get out, and only by turning in a side room.
 pub fn Puzzle.of(take plan: Plan) -> Puzzle? {
@@ -40,7 +95,13 @@ pub fn Puzzle.of(take plan: Plan) -> Puzzle? {
   walk = try from_start.route_to(plan.walk_end())
   var side_rooms = List<Room>()
   for room in plan.rooms {
+    invariant every side in side_rooms {
+      plan.rooms.has(side) and is_needed(plan, side) and is_avoided(plan, side, walk.size)
+    }
+
     if not is_walked(room, from_start, from_exit, walk.size) and plan.route(room) is none {
+      proof needs_room(plan, room)
+      proof avoids_room(plan, room, from_start, from_exit, walk.size)
       side_rooms.push(room)
     }
   }
@@ -51,13 +112,31 @@ pub fn Puzzle.of(take plan: Plan) -> Puzzle? {
 
 // Whether any walk of `steps` steps from the start to the exit passes through the room.
 fn is_walked(room: Room, from_start: Reach, from_exit: Reach, steps: Size) -> Bool {
+  claim if not result { is_too_far(room, from_start, from_exit, steps) }
+
   for y in room.top..room.bottom {
+    invariant every pose: Pose {
+      if is_in(pose, room) and pose.axis == :across and pose.y < y {
+        not is_walked_on(pose, from_start, from_exit, steps)
+      }
+    }
+
     for x in room.left..room.right {
-      before = from_start.moves_to(standing(x, y)) else continue
-      after = from_exit.moves_to(standing(x, y)) else continue
-      if before + after <= steps { return true }
+      invariant every pose: Pose {
+        if is_in(pose, room) and pose.axis == :across and pose.y == y and pose.x < x {
+          not is_walked_on(pose, from_start, from_exit, steps)
+        }
+      }
+
+      if is_walked_on(standing(x, y), from_start, from_exit, steps) { return true }
     }
   }
 
   false
+}
+
+fn is_walked_on(pose: Pose, from_start: Reach, from_exit: Reach, steps: Size) -> Bool {
+  from_start.moves_to(pose) is some(before)
+    and from_exit.moves_to(pose) is some(after)
+    and before + after <= steps
 }

@@ -86,7 +86,7 @@ pub proof fn keeps_up(reach: Reach, route: [Step], goal: Pose, moves: Int) {
   }
 }
 
-proof fn one_more(reach: Reach, step: Step, moves: Int) {
+pub proof fn one_more(reach: Reach, step: Step, moves: Int) {
   require is_legal(reach.floor, reach.mover, step), reach.is_within(step.from, moves)
   claim reach.is_within(step.to, moves + 1)
 

@@ -1,0 +1,107 @@
+part of puzzle
+
+proof fn needs_room(plan: Plan, room: Room) {
+  spec mover = Mover { length: plan.length, no_turns_in: room }
+
+  require every route: List<Step> {
+    not is_route(plan.floor, mover, plan.start, route, plan.finish)
+  }
+
+  claim is_needed(plan, room)
+
+  prove every route: List<Step> {
+    if is_way_out(plan, route) {
+      any step in route { step.turns_in(plan.length, room) }
+    }
+  } by {
+    prove not is_route(plan.floor, mover, plan.start, route, plan.finish)
+  }
+}
+
+// Going by way of any square of the room takes more than `steps` steps.
+spec fn is_too_far(room: Room, from_start: Reach, from_exit: Reach, steps: Size) -> Bool {
+  every pose: Pose {
+    if is_in(pose, room) and pose.axis == :across {
+      not is_walked_on(pose, from_start, from_exit, steps)
+    }
+  }
+}
+
+spec fn is_walk_from(reach: Reach, plan: Plan, start: Pose) -> Bool {
+  reach.floor == plan.floor and reach.mover == walker and reach.start == start
+}
+
+proof fn avoids_room(plan: Plan, room: Room, from_start: Reach, from_exit: Reach, steps: Size) {
+  require is_walk_from(from_start, plan, plan.walk_start()),
+    is_walk_from(from_exit, plan, plan.walk_end())
+  require is_too_far(room, from_start, from_exit, steps)
+  claim is_avoided(plan, room, steps)
+
+  prove every walk: List<Step> {
+    if is_walk(plan, walk) and walk.size <= steps { stays_out(plan, walk, room) }
+  } by {
+    prove every done in 0..=walk.size {
+      not is_in(pose_after(plan.walk_start(), walk, done), room)
+    } by {
+      search.keeps_up(from_start, walk, plan.walk_end(), done)
+      walks_back(plan, from_exit, walk, done)
+      is_outside(
+        room,
+        from_start,
+        from_exit,
+        steps,
+        pose_after(plan.walk_start(), walk, done),
+        done,
+      )
+    }
+  }
+}
+
+proof fn is_outside(
+  room: Room,
+  from_start: Reach,
+  from_exit: Reach,
+  steps: Size,
+  pose: Pose,
+  done: Int,
+) {
+  require is_too_far(room, from_start, from_exit, steps), pose.axis == :across
+  require from_start.is_within(pose, done), from_exit.is_within(pose, steps - done)
+  claim not is_in(pose, room)
+
+  prove is_walked_on(pose, from_start, from_exit, steps)
+}
+
+// A walk can be walked backward, so a search from the exit finds each square of it soon enough.
+proof fn walks_back(plan: Plan, from_exit: Reach, walk: [Step], done: Int) {
+  require is_walk_from(from_exit, plan, plan.walk_end()),
+    is_walk(plan, walk),
+    0 <= done <= walk.size
+  decreases walk.size - done
+  claim from_exit.is_within(pose_after(plan.walk_start(), walk, done), walk.size - done)
+  claim pose_after(plan.walk_start(), walk, done).axis == :across
+
+  if done == walk.size {
+    search.keeps_up(from_exit, [], plan.walk_end(), 0)
+  } else {
+    walks_back(plan, from_exit, walk, done + 1)
+    steps_back(plan.floor, walk[done])
+    search.one_more(from_exit, backward(walk[done]), walk.size - done - 1)
+  }
+}
+
+spec fn backward(step: Step) -> Step {
+  move: ladder.Move = match step.move {
+    :left => :right
+    :right => :left
+    :up => :down
+    else => :up
+  }
+
+  Step { from: step.to, move, to: step.from }
+}
+
+proof fn steps_back(floor: Floor, step: Step) {
+  require search.is_legal(floor, walker, step)
+  claim search.is_legal(floor, walker, backward(step)) and step.from.axis == step.to.axis
+}

@@ -184,30 +184,10 @@ pub proof fn never_touches(
   claim not (is_in_tile(tile.x, scale, x + dx) and is_in_tile(tile.y, scale, y + dy))
 
   if is_in_tile(tile.x, scale, x + dx) and is_in_tile(tile.y, scale, y + dy) {
-    within_circle(dx, dy, radius * scale)
     if move.is_swing {
       swing_meets(length, from, move, tile, scale, x, y, dx, dy)
     } else {
-      left = 2 * (from.x + min(move.dx, 0)) + 1
-      top = 2 * (from.y + min(move.dy, 0)) + 1
-      stays_between(
-        left,
-        2 * (from.x + from.span_x(length) + max(move.dx, 0)) + 1,
-        tile.x,
-        scale,
-        x,
-        dx,
-      )
-      stays_between(
-        top,
-        2 * (from.y + from.span_y(length) + max(move.dy, 0)) + 1,
-        tile.y,
-        scale,
-        y,
-        dy,
-      )
+      slide_meets(length, from, move, tile, scale, x, y, dx, dy)
     }
-
-    prove is_in_the_way(length, from, move, tile)
   }
 }

@@ -1,6 +1,32 @@
 part of ladder
 
-// A swing can only meet the tiles that `has_room` looks at.
+// A slide can only meet the tiles that `has_room` looks at.
+proof fn slide_meets(
+  length: Length,
+  from: Pose,
+  slide: Move,
+  tile: Tile,
+  scale: Int,
+  x: Int,
+  y: Int,
+  dx: Int,
+  dy: Int,
+) {
+  require scale >= 1, not slide.is_swing, is_passed_over(length, from, slide, scale, x, y)
+  require dx * dx + dy * dy <= (radius * scale) * (radius * scale)
+  require is_in_tile(tile.x, scale, x + dx), is_in_tile(tile.y, scale, y + dy)
+  claim is_in_the_way(length, from, slide, tile)
+
+  left = 2 * (from.x + min(slide.dx, 0)) + 1
+  right = 2 * (from.x + from.span_x(length) + max(slide.dx, 0)) + 1
+  top = 2 * (from.y + min(slide.dy, 0)) + 1
+  bottom = 2 * (from.y + from.span_y(length) + max(slide.dy, 0)) + 1
+  within_circle(dx, dy, radius * scale)
+  stays_between(left, right, tile.x, scale, x, dx)
+  stays_between(top, bottom, tile.y, scale, y, dy)
+}
+
+// The same goes for a swing.
 proof fn swing_meets(
   length: Length,
   from: Pose,

@@ -95,10 +95,6 @@ pub fn Puzzle.of(take plan: Plan) -> Puzzle? {
   walk = try from_start.route_to(plan.walk_end())
   var side_rooms = List<Room>()
   for room in plan.rooms {
-    invariant every side in side_rooms {
-      plan.rooms.has(side) and is_needed(plan, side) and is_avoided(plan, side, walk.size)
-    }
-
     if not is_walked(room, from_start, from_exit, walk.size) and plan.route(room) is none {
       proof needs_room(plan, room)
       proof avoids_room(plan, room, from_start, from_exit, walk.size)
@@ -115,12 +111,6 @@ fn is_walked(room: Room, from_start: Reach, from_exit: Reach, steps: Size) -> Bo
   claim if not result { is_too_far(room, from_start, from_exit, steps) }
 
   for y in room.top..room.bottom {
-    invariant every pose: Pose {
-      if is_in(pose, room) and pose.axis == :across and pose.y < y {
-        not is_walked_on(pose, from_start, from_exit, steps)
-      }
-    }
-
     for x in room.left..room.right {
       invariant every pose: Pose {
         if is_in(pose, room) and pose.axis == :across and pose.y == y and pose.x < x {

@@ -69,10 +69,9 @@ pub fn explore(floor: Floor, mover: Mover, start: Pose) -> Reach {
   var visit_of: [u16?; pose_count] = [none; pose_count], parent = 0
   visit_of[index(start)] = 0
   while parent < visits.size {
-    invariant 0 <= parent <= visits.size
-    invariant is_tree(floor, mover, start, visits), is_indexed(start, visits, visit_of)
-    invariant every at in 0..parent { is_expanded(floor, mover, visits, visit_of, at) }
+    // The visits from `parent` on are the queue. It's in order, so no pose is first reached late.
     invariant is_queue(visits, parent)
+    invariant every at in 0..parent { is_expanded(floor, mover, visits, visit_of, at) }
 
     expand(floor, mover, proof_only(start), parent, edit visits, edit visit_of)
     parent += 1

@@ -21,7 +21,6 @@ proof fn slide_meets(
   right = 2 * (from.x + from.span_x(length) + max(slide.dx, 0)) + 1
   top = 2 * (from.y + min(slide.dy, 0)) + 1
   bottom = 2 * (from.y + from.span_y(length) + max(slide.dy, 0)) + 1
-  within_circle(dx, dy, radius * scale)
   stays_between(left, right, tile.x, scale, x, dx)
   stays_between(top, bottom, tile.y, scale, y, dy)
 }
@@ -46,7 +45,6 @@ proof fn swing_meets(
   pivot = from.pivot(length, swing)
   (across, down) = (x - pivot.x * tile_pitch * scale, y - pivot.y * tile_pitch * scale)
   span = (length - 1) * (square_size * scale)
-  within_circle(dx, dy, radius * scale)
   within_circle(across, down, span)
   triangle(across, down, span, dx, dy, radius * scale)
 
@@ -93,7 +91,6 @@ proof fn crosses_gap(
     pivot * tile_pitch * scale + at,
     offset,
   )
-  prove half_width(tile) == half_width(tiles + 1)
 }
 
 // The ladder is thin enough to miss the walls on each side of the squares that it's in.
@@ -102,14 +99,6 @@ proof fn stays_between(low: Int, high: Int, tile: Int, scale: Int, at: Int, offs
   require low * tile_pitch * scale <= at <= high * tile_pitch * scale
   require is_in_tile(tile, scale, at + offset)
   claim low <= tile <= high
-
-  if tile > high {
-    mul_monotonic(high * tile_pitch + radius + 1, tile * tile_pitch - half_width(tile), scale)
-  }
-
-  if tile < low {
-    mul_monotonic(tile * tile_pitch + half_width(tile), low * tile_pitch - radius - 1, scale)
-  }
 }
 
 proof fn unscale(a: Int, b: Int, reach: Int, scale: Int, x: Int, y: Int, scaled_reach: Int) {
@@ -119,10 +108,6 @@ proof fn unscale(a: Int, b: Int, reach: Int, scale: Int, x: Int, y: Int, scaled_
 
   squares_in_order(a * scale, x.abs())
   squares_in_order(b * scale, y.abs())
-  prove (a * a + b * b) * (scale * scale) <= (reach * reach) * (scale * scale)
-  if a * a + b * b > reach * reach {
-    mul_monotonic(reach * reach + 1, a * a + b * b, scale * scale)
-  }
 }
 
 proof fn triangle(a: Int, b: Int, long: Int, c: Int, d: Int, short: Int) {
@@ -130,9 +115,10 @@ proof fn triangle(a: Int, b: Int, long: Int, c: Int, d: Int, short: Int) {
   claim (a + c) * (a + c) + (b + d) * (b + d) <= (long + short) * (long + short)
 
   (dot, cross) = (a * c + b * d, a * d - b * c)
+
+  // This is Lagrange's identity, which bounds the dot product.
   prove dot * dot + cross * cross == (a * a + b * b) * (c * c + d * d)
   mul_monotonic(a * a + b * b, long * long, c * c + d * d)
-  mul_monotonic(c * c + d * d, short * short, long * long)
   within_circle(dot, cross, long * short)
 }
 

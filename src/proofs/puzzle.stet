@@ -8,14 +8,6 @@ proof fn needs_room(plan: Plan, room: Room) {
   }
 
   claim is_needed(plan, room)
-
-  prove every route: List<Step> {
-    if is_way_out(plan, route) {
-      any step in route { step.turns_in(plan.length, room) }
-    }
-  } by {
-    prove not is_route(plan.floor, mover, plan.start, route, plan.finish)
-  }
 }
 
 // Going by way of any square of the room takes more than `steps` steps.
@@ -45,31 +37,8 @@ proof fn avoids_room(plan: Plan, room: Room, from_start: Reach, from_exit: Reach
     } by {
       search.keeps_up(from_start, walk, plan.walk_end(), done)
       walks_back(plan, from_exit, walk, done)
-      is_outside(
-        room,
-        from_start,
-        from_exit,
-        steps,
-        pose_after(plan.walk_start(), walk, done),
-        done,
-      )
     }
   }
-}
-
-proof fn is_outside(
-  room: Room,
-  from_start: Reach,
-  from_exit: Reach,
-  steps: Size,
-  pose: Pose,
-  done: Int,
-) {
-  require is_too_far(room, from_start, from_exit, steps), pose.axis == :across
-  require from_start.is_within(pose, done), from_exit.is_within(pose, steps - done)
-  claim not is_in(pose, room)
-
-  prove is_walked_on(pose, from_start, from_exit, steps)
 }
 
 // A walk can be walked backward, so a search from the exit finds each square of it soon enough.
@@ -81,12 +50,9 @@ proof fn walks_back(plan: Plan, from_exit: Reach, walk: [Step], done: Int) {
   claim from_exit.is_within(pose_after(plan.walk_start(), walk, done), walk.size - done)
   claim pose_after(plan.walk_start(), walk, done).axis == :across
 
-  if done == walk.size {
-    search.keeps_up(from_exit, [], plan.walk_end(), 0)
-  } else {
+  if done < walk.size {
     walks_back(plan, from_exit, walk, done + 1)
     steps_back(plan.floor, walk[done])
-    search.one_more(from_exit, backward(walk[done]), walk.size - done - 1)
   }
 }
 

@@ -80,18 +80,5 @@ pub proof fn keeps_up(reach: Reach, route: [Step], goal: Pose, moves: Int) {
   require is_route(reach.floor, reach.mover, reach.start, route, goal), 0 <= moves <= route.size
   claim reach.is_within(pose_after(reach.start, route, moves), moves)
 
-  if moves > 0 {
-    keeps_up(reach, route, goal, moves - 1)
-    one_more(reach, route[moves - 1], moves - 1)
-  }
-}
-
-pub proof fn one_more(reach: Reach, step: Step, moves: Int) {
-  require is_legal(reach.floor, reach.mover, step), reach.is_within(step.from, moves)
-  claim reach.is_within(step.to, moves + 1)
-
-  if reach.visit_of[index(step.from)] is some(at) {
-    prove reach.visits[at].pose == step.from
-    prove is_followed(reach.floor, reach.mover, reach.visits, reach.visit_of, at, step.move)
-  }
+  if moves > 0 { keeps_up(reach, route, goal, moves - 1) }
 }

@@ -3,6 +3,7 @@
 ## Open questions about the spec
 - **May the ladder slide sideways?** The spec doesn't limit a slide's direction, so it may go left, right, up or down, whichever way it lies.
 - **Does the ladder have a front?** The spec gives it none, so either end may go through the exit. To "turn around" is to swing, and come back out facing another way.
+- **What if the ladder needs a room, but only to pass through?** That plan isn't kept. The spec also has the ladder turn in side rooms, so a room counts only if it must turn there.
 - **Which walk is "the shortest", if several tie?** All of them. A room is a side room only if none of them enters it.
 
 ## Rules that must always hold
@@ -16,3 +17,5 @@
 - A swing is "in" the room that holds the middle of the square that it sweeps. One that only brushes a room through a doorway doesn't count.
 - The rooms are joined as a tree, so every side room is in a dead end, and the ladder has to come back from it.
 - A walker steps left, right, up or down, from the ladder's left end to the mat, and can reach every square that has no pillar.
+- The ladder is out once one end is on the mat outside the exit.
+- The ladder is 0.6 of a square wide, with round ends, and swings about the center of the square under one end. Walls are 0.2 of a square thick, and a pillar's base is 0.9 of a square wide.

@@ -27,6 +27,7 @@ It exits with 2 for a wrong option, and with 1 if it can't save. Pages of the sa
 ## What's only tested
 - A move is allowed whenever a paper ladder would fit, and it's never a close call. This is compared with a ladder that's moved a little at a time, past one wall or pillar in each nearby place.
 - The pages show the puzzle that was searched. Tests read the walls, scales, numbers and swept areas back from the SVG.
+- The proof takes the code's word for which room a swing is in. So tests also fill each side room with pillars, and check that the ladder is then stuck while the walk takes as many steps as before.
 - Side rooms are dead ends, so the ladder has to come back out, and a walker can reach every free square.
 - The maker finishes. It tries houses until one is kept, and checks the level's least moves and side rooms on every run.
 

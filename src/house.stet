@@ -45,13 +45,13 @@ pub fn lay_out(edit rng: Rng, width: Extent, height: Extent, length: Length) -> 
   Tree { doorways, ways } = join_rooms(edit rng, walls, first, length)
   for wall in doorways { wall.build(edit floor, 0, wall.pieces.size) }
 
-  var exits = rooms.flat_map(room => exits_from(room, floor, length))
+  var exits = rooms.flat_map(room => exits_from(room, floor))
   rng.shuffle(edit exits)
   exit = exits.max_by(each => ways[each.room].size) else panic("some room is on an outer wall")
   floor.open_exit(exit.inside, exit.mat)
 
   dead_ends = rooms.filter(room => not ways[exit.room].has(room))
-  plan = Plan { floor, rooms, length, start, finish: exit.finish, mat: exit.mat }
+  plan = Plan { floor, rooms, length, start, mat: exit.mat }
   House { plan, doorways, dead_ends }
 }
 
@@ -123,24 +123,22 @@ fn Tree.join(edit self, wall: Wall) -> Room {
   next
 }
 
-data Exit { room: Room, inside: Square, mat: Square, finish: Pose }
+data Exit { room: Room, inside: Square, mat: Square }
 
 // The places in the right and bottom walls where the ladder could leave this room.
-fn exits_from(room: Room, floor: Floor, length: Length) -> List<Exit> {
+fn exits_from(room: Room, floor: Floor) -> List<Exit> {
   var exits = List<Exit>()
   if room.right == floor.width {
     for y in room.top..room.bottom {
       mat = Square { x: room.right, y }
-      finish = Pose { x: mat.x - length + 1, y, axis: :across }
-      exits.push(Exit { room, inside: Square { x: mat.x - 1, y }, mat, finish })
+      exits.push(Exit { room, inside: Square { x: mat.x - 1, y }, mat })
     }
   }
 
   if room.bottom == floor.height {
     for x in room.left..room.right {
       mat = Square { x, y: room.bottom }
-      finish = Pose { x, y: mat.y - length + 1, axis: :down }
-      exits.push(Exit { room, inside: Square { x, y: mat.y - 1 }, mat, finish })
+      exits.push(Exit { room, inside: Square { x, y: mat.y - 1 }, mat })
     }
   }
 

@@ -2,7 +2,7 @@
 //
 // A ladder is a line from the middle of one square to the middle of another, and everything within
 // `radius` of that line. So its ends are round, and it swings about the center of one of them.
-import ./floor { Coordinate, Floor, Room, Tile, half_width, square_size, tile_pitch }
+import ./floor { Coordinate, Floor, Room, Square, Tile, half_width, square_size, tile_pitch }
 
 part proofs/ladder
 
@@ -40,6 +40,27 @@ pub fn Pose.span_y(self, length: Length) -> Int {
 
 pub fn Pose.area(self, length: Length) -> Room {
   Room { left: @x, top: @y, right: @x + @span_x(length) + 1, bottom: @y + @span_y(length) + 1 }
+}
+
+// Whether one of the ladder's ends is on the square in column x and row y.
+pub spec fn Pose.has_end_on(self, length: Length, x: Int, y: Int) -> Bool {
+  match @axis {
+    :across => y == @y and (x == @x or x == @x + length - 1)
+    :down => x == @x and (y == @y or y == @y + length - 1)
+  }
+}
+
+// Every way to lay a ladder with an end on this square.
+pub fn poses_ending_on(square: Square, length: Length) -> List<Pose> {
+  claim every pose: Pose {
+    result.has(pose) == pose.has_end_on(length, square.x, square.y)
+  }
+
+  Square { x, y } = square
+  var poses: List<Pose> = [Pose { x, y, axis: :across }, Pose { x, y, axis: :down }]
+  if Coordinate.of(x - length + 1) is some(left) { poses.push(Pose { x: left, y, axis: :across }) }
+  if Coordinate.of(y - length + 1) is some(top) { poses.push(Pose { x, y: top, axis: :down }) }
+  poses
 }
 
 // The square of the end that stays still in a swing, as a tile.

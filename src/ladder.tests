@@ -1,5 +1,4 @@
 import math { pi }
-import ./floor { Square }
 
 // A paper ladder, moved a little at a time. It shares no geometry with the code, and measures in
 // squares, with (0, 0) at the top left corner of the house.

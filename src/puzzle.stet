@@ -1,6 +1,6 @@
 // The rule for which plans are kept. Only this module can make a Puzzle.
 import ./floor { Coordinate, Floor, Room, Square }
-import ./ladder { Length, Pose }
+import ./ladder { Length, Pose, poses_ending_on }
 import ./search { Mover, Reach, Step, explore, is_route, pose_after, walker }
 
 part proofs/puzzle
@@ -10,8 +10,7 @@ pub data Plan {
   rooms: List<Room>,
   length: Length,
   start: Pose,
-  finish: Pose,  // The ladder lies through the exit, with one end on the mat.
-  mat: Square,
+  mat: Square,  // The ladder is out once either end is here.
 }
 
 // A walker sets out from the ladder's left or top end.
@@ -24,14 +23,14 @@ fn standing(x: Coordinate, y: Coordinate) -> Pose { Pose { x, y, axis: :across }
 // The ladder's shortest way out.
 pub fn Plan.route(self, no_turns_in: Room?) -> List<Step>? {
   spec mover = Mover { length: @length, no_turns_in }
-  claim if result is some(route) { is_route(@floor, mover, @start, route, @finish) }
+  claim if result is some(route) { leads_to_mat(self, mover, route) }
   claim every other: List<Step> {
-    if is_route(@floor, mover, @start, other, @finish) {
-      result is some(route) and route.size <= other.size
-    }
+    if leads_to_mat(self, mover, other) { result is some(route) and route.size <= other.size }
   }
 
-  explore(@floor, Mover { length: @length, no_turns_in }, @start).route_to(@finish)
+  reach = explore(@floor, Mover { length: @length, no_turns_in }, @start)
+  routes = poses_ending_on(@mat, @length).filter_map(finish => reach.route_to(finish))
+  routes.min_by(route => route.size)
 }
 
 pub type Puzzle {
@@ -41,7 +40,7 @@ pub type Puzzle {
   // The rooms that the ladder has to turn in, and that no shortest walk enters.
   pub readonly side_rooms: List<Room>,
 }
-  // The key gets the ladder out by legal moves, and no way out is shorter.
+  // The key gets an end of the ladder to the mat by legal moves, and no way there is shorter.
   claim is_way_out(@plan, @key)
   claim every route: List<Step> {
     if is_way_out(@plan, route) { @key.size <= route.size }
@@ -60,7 +59,14 @@ pub type Puzzle {
   }
 
 pub spec fn is_way_out(plan: Plan, route: [Step]) -> Bool {
-  is_route(plan.floor, Mover { length: plan.length }, plan.start, route, plan.finish)
+  leads_to_mat(plan, Mover { length: plan.length }, route)
+}
+
+// The route may finish in any position that has an end on the mat.
+pub spec fn leads_to_mat(plan: Plan, mover: Mover, route: [Step]) -> Bool {
+  finish = pose_after(plan.start, route, route.size)
+  is_route(plan.floor, mover, plan.start, route, finish)
+    and finish.has_end_on(plan.length, plan.mat.x, plan.mat.y)
 }
 
 pub spec fn is_walk(plan: Plan, walk: [Step]) -> Bool {

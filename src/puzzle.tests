@@ -1,9 +1,16 @@
-import ./samples { study, study_plan }
+import ./samples { hall, study, study_plan }
 
 test "a plan is kept if the ladder has to turn in a side room" {
   puzzle = Puzzle.of(study_plan()) else panic("the plan wasn't kept")
   expect puzzle.side_rooms == [study]
   expect puzzle.key.size == 10 and puzzle.walk.size == 7
+  expect puzzle.key[9].to == Pose { x: 3, y: 2, axis: :down }
+}
+
+test "a route stops at the nearest position that has an end on the mat" {
+  plan = Plan { ..study_plan(), floor: Floor(7, 4), mat: Square { x: 2, y: 2 } }
+  expect plan.route(none)?.size == 1
+  expect plan.route(hall)?.size == 2
 }
 
 test "a plan isn't kept if the ladder can do without the side room" {

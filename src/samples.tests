@@ -22,12 +22,5 @@ pub fn study_plan() -> Plan {
 
   mat = Square { x: 3, y: 4 }
   floor.open_exit(Square { x: 3, y: 3 }, mat)
-  Plan {
-    floor,
-    rooms: [hall, study],
-    length: 3,
-    start: Pose { x: 0, y: 0, axis: :across },
-    finish: Pose { x: 3, y: 2, axis: :down },
-    mat,
-  }
+  Plan { floor, rooms: [hall, study], length: 3, start: Pose { x: 0, y: 0, axis: :across }, mat }
 }

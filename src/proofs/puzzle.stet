@@ -3,9 +3,7 @@ part of puzzle
 proof fn needs_room(plan: Plan, room: Room) {
   spec mover = Mover { length: plan.length, no_turns_in: room }
 
-  require every route: List<Step> {
-    not is_route(plan.floor, mover, plan.start, route, plan.finish)
-  }
+  require every route: List<Step> { not leads_to_mat(plan, mover, route) }
 
   claim is_needed(plan, room)
 }

@@ -186,6 +186,37 @@ spec fn is_in_tile(index: Int, scale: Int, at: Int) -> Bool {
     <= (index * tile_pitch + half_width(index)) * scale
 }
 
+// A point of the ladder's middle line, and an offset from it.
+pub spec data Point { scale: Int, x: Int, y: Int, dx: Int, dy: Int }
+
+// Whether the point is in the tile, and the ladder covers it at some moment of the move.
+spec fn is_contact(length: Length, from: Pose, move: Move, tile: Tile, point: Point) -> Bool {
+  Point { scale, x, y, dx, dy } = point
+  scale >= 1
+    and is_passed_over(length, from, move, scale, x, y)
+    and dx * dx + dy * dy <= (radius * scale) * (radius * scale)
+    and is_in_tile(tile.x, scale, x + dx)
+    and is_in_tile(tile.y, scale, y + dy)
+}
+
+// Whether the ladder would touch the tile, if only at its edge.
+pub spec fn touches(length: Length, from: Pose, move: Move, tile: Tile) -> Bool {
+  any point: Point { is_contact(length, from, move, tile, point) }
+}
+
+// A move is refused just when some point of the ladder would touch a wall or a pillar.
+pub proof fn has_room_just_if_it_fits(floor: Floor, length: Length, from: Pose, move: Move) {
+  claim has_room(floor, length, from, move) == every tile: Tile {
+    if floor.is_solid(tile) { not touches(length, from, move, tile) }
+  }
+
+  prove every tile: Tile {
+    touches(length, from, move, tile) == is_in_the_way(length, from, move, tile)
+  } by {
+    touches_what_is_in_the_way(length, from, move, tile)
+  }
+}
+
 // If a move has room, then no point of the ladder is ever in a wall or a pillar, or on its edge.
 pub proof fn never_touches(
   floor: Floor,

@@ -1,5 +1,55 @@
 part of ladder
 
+// The tiles that `has_room` looks at are just those that the ladder touches.
+pub proof fn touches_what_is_in_the_way(length: Length, from: Pose, move: Move, tile: Tile) {
+  claim touches(length, from, move, tile) == is_in_the_way(length, from, move, tile)
+
+  prove every point: Point {
+    if is_contact(length, from, move, tile, point) { is_in_the_way(length, from, move, tile) }
+  } by {
+    if move.is_swing {
+      swing_meets(length, from, move, tile, point.scale, point.x, point.y, point.dx, point.dy)
+    } else {
+      slide_meets(length, from, move, tile, point.scale, point.x, point.y, point.dx, point.dy)
+    }
+  }
+
+  if is_in_the_way(length, from, move, tile) {
+    if move.is_swing {
+      swing_touches(length, from, move, tile)
+    } else {
+      // A slide takes the ladder's middle line over the tile's center.
+      center = Point { scale: 1, x: tile.x * tile_pitch, y: tile.y * tile_pitch, dx: 0, dy: 0 }
+      prove is_contact(length, from, move, tile, center)
+    }
+  }
+}
+
+// A swing touches the tile's nearest point. The line to it from the pivot is shared out between the
+// ladder's length and its radius, in proportion to them.
+proof fn swing_touches(length: Length, from: Pose, swing: Move, tile: Tile) {
+  require swing.is_swing, is_in_the_way(length, from, swing, tile)
+  claim touches(length, from, swing, tile)
+
+  pivot = from.pivot(length, swing)
+  i = if swing.dx > 0 { tile.x - pivot.x } else { pivot.x - tile.x }
+  j = if swing.dy > 0 { tile.y - pivot.y } else { pivot.y - tile.y }
+  across = if swing.dx > 0 { gap(i) } else { -gap(i) }
+  down = if swing.dy > 0 { gap(j) } else { -gap(j) }
+  span = (length - 1) * square_size
+  reach = span + radius
+  nearest = Point {
+    scale: reach,
+    x: pivot.x * tile_pitch * reach + across * span,
+    y: pivot.y * tile_pitch * reach + down * span,
+    dx: across * radius,
+    dy: down * radius,
+  }
+
+  prove across * across + down * down <= reach * reach
+  prove is_contact(length, from, swing, tile, nearest) by { cases length }
+}
+
 // A slide can only meet the tiles that `has_room` looks at.
 proof fn slide_meets(
   length: Length,

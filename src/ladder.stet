@@ -164,8 +164,35 @@ spec fn is_in_the_way(length: Length, from: Pose, move: Move, tile: Tile) -> Boo
 // The rest states the rule in terms of shapes, and not of tiles. A point is (x / scale, y / scale),
 // so it can be as fine as you like.
 
+spec fn is_slide(from: Pose, to: Pose) -> Bool {
+  to.axis == from.axis and (to.x - from.x).abs() + (to.y - from.y).abs() == 1
+}
+
+spec fn is_quarter_turn(length: Length, from: Pose, to: Pose) -> Bool {
+  (level, upright) = if from.axis == :across { (from, to) } else { (to, from) }
+  to.axis != from.axis
+    and level.has_end_on(length, upright.x, level.y)
+    and upright.has_end_on(length, upright.x, level.y)
+}
+
+// The moves are the spec's, no more and no fewer: a slide of one square, or a quarter turn about
+// either end.
+pub proof fn moves_are_slides_and_turns(length: Length, from: Pose, to: Pose) {
+  claim is_slide(from, to)
+    == Move.all.any(move => not move.is_swing and from.after(length, move) == to)
+  claim is_quarter_turn(length, from, to)
+    == Move.all.any(move => move.is_swing and from.after(length, move) == to)
+}
+
 // Whether the line down the ladder's middle passes over a point at some moment of the move.
-spec fn is_passed_over(length: Length, from: Pose, move: Move, scale: Int, x: Int, y: Int) -> Bool {
+pub spec fn is_passed_over(
+  length: Length,
+  from: Pose,
+  move: Move,
+  scale: Int,
+  x: Int,
+  y: Int,
+) -> Bool {
   square = square_size * scale
   if move.is_swing {
     pivot = from.pivot(length, move)
@@ -177,6 +204,27 @@ spec fn is_passed_over(length: Length, from: Pose, move: Move, scale: Int, x: In
       (x - (2 * from.x + 1) * tile_pitch * scale, y - (2 * from.y + 1) * tile_pitch * scale)
     min(move.dx, 0) * square <= across <= (from.span_x(length) + max(move.dx, 0)) * square
       and min(move.dy, 0) * square <= down <= (from.span_y(length) + max(move.dy, 0)) * square
+  }
+}
+
+// That area goes from the ladder's ends before the move to its ends after it, and no further.
+pub proof fn passes_from_end_to_end(length: Length, from: Pose, move: Move, to: Pose, at: Square) {
+  spec is_passed =
+    is_passed_over(length, from, move, 1, at.tile().x * tile_pitch, at.tile().y * tile_pitch)
+
+  require from.after(length, move) == to
+
+  claim if from.has_end_on(length, at.x, at.y) or to.has_end_on(length, at.x, at.y) { is_passed }
+  claim if is_passed {
+    min(from.x, to.x) <= at.x <= max(from.x + from.span_x(length), to.x + to.span_x(length))
+      and min(from.y, to.y) <= at.y <= max(from.y + from.span_y(length), to.y + to.span_y(length))
+  }
+
+  if is_passed and move.is_swing {
+    pivot = from.pivot(length, move)
+    across = (at.tile().x - pivot.x) * tile_pitch
+    down = (at.tile().y - pivot.y) * tile_pitch
+    within_circle(across, down, (length - 1) * square_size)
   }
 }
 

@@ -1,6 +1,6 @@
 // A breadth-first search through a ladder's positions and directions.
-import ./floor { Floor, Room, squares_per_side }
-import ./ladder { Length, Move, Pose, has_room, is_clear }
+import ./floor { Floor, Room, square_size, squares_per_side, tile_pitch }
+import ./ladder { Length, Move, Pose, has_room, is_clear, is_passed_over }
 
 part proofs/search
 
@@ -11,10 +11,34 @@ pub fn Step.area(self, length: Length) -> Room { @from.area(length).joined(@to.a
 
 // Whether this is a swing whose middle is in the room. Brushing through a doorway doesn't count.
 pub fn Step.turns_in(self, length: Length, room: Room) -> Bool {
+  // The square that a swing sweeps has the level ladder for one side, and the upright for another.
+  spec level = if @from.axis == :across { @from } else { @to }
+  spec upright = if @from.axis == :down { @from } else { @to }
+
+  claim if @from.after(length, @move) == @to {
+    result
+      == (@from.axis != @to.axis
+        and 2 * room.left < 2 * level.x + length < 2 * room.right
+        and 2 * room.top < 2 * upright.y + length < 2 * room.bottom)
+  }
+
   pivot = @from.pivot(length, @move)
   @move.is_swing
     and 2 * room.left < pivot.x + @move.dx * (length - 1) < 2 * room.right
     and 2 * room.top < pivot.y + @move.dy * (length - 1) < 2 * room.bottom
+}
+
+// A ladder that turns in a room really goes into it, and passes over a point inside its walls.
+pub proof fn turning_enters(step: Step, length: Length, room: Room) {
+  spec pivot = step.from.pivot(length, step.move)
+  spec x = (pivot.x + step.move.dx * (length - 1)) * tile_pitch
+  spec y = (pivot.y + step.move.dy * (length - 1)) * tile_pitch
+
+  require step.turns_in(length, room)
+
+  claim is_passed_over(length, step.from, step.move, 1, x, y)
+  claim room.left * square_size < x < room.right * square_size
+  claim room.top * square_size < y < room.bottom * square_size
 }
 
 // What's being moved. `no_turns_in` is for asking whether a ladder can do without a room.

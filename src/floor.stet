@@ -119,6 +119,28 @@ pub fn Floor.open_exit(edit self, inside: Square, mat: Square) {
   @set(mat.tile(), false)
 }
 
+// Whether the mat is free and just outside the house, and the outer walls' only gap leads to it.
+pub fn Floor.has_one_exit(self, mat: Square) -> Bool {
+  (right, bottom) = (2 * @width, 2 * @height)
+  gap = Tile { x: min(mat.tile().x, right), y: min(mat.tile().y, bottom) }
+  ((mat.x == @width and mat.y < @height) or (mat.y == @height and mat.x < @width))
+    and not @is_solid(mat.tile())
+    and (every x in 0..=right {
+      @is_solid(Tile { x, y: 0 })
+        and @is_solid(Tile { x, y: bottom }) == (Tile { x, y: bottom } != gap)
+    })
+    and every y in 0..=bottom {
+      @is_solid(Tile { x: 0, y })
+        and @is_solid(Tile { x: right, y }) == (Tile { x: right, y } != gap)
+    }
+}
+
+// Whether the tile is a wall or a pillar of the house. The search counts the ground outside as
+// solid too, but on paper that's blank.
+pub spec fn Floor.is_built(self, tile: Tile) -> Bool {
+  0 <= tile.x <= 2 * @width and 0 <= tile.y <= 2 * @height and @is_solid(tile)
+}
+
 pub fn neighbors(tile: Tile) -> [Tile; 4] {
   [
     Tile { x: tile.x - 1, y: tile.y },

@@ -145,7 +145,7 @@ pub spec fn is_clear(floor: Floor, length: Length, from: Pose, move: Move) -> Bo
   }
 }
 
-spec fn is_in_the_way(length: Length, from: Pose, move: Move, tile: Tile) -> Bool {
+pub spec fn is_in_the_way(length: Length, from: Pose, move: Move, tile: Tile) -> Bool {
   if move.is_swing {
     pivot = from.pivot(length, move)
     i = if move.dx > 0 { tile.x - pivot.x } else { pivot.x - tile.x }

@@ -1,9 +1,9 @@
 // The rule for which plans are kept. Only this module can make a Puzzle.
-import ./floor { Coordinate, Floor, Room, Square }
-import ./ladder { Length, Pose, poses_ending_on }
+import ./floor { Coordinate, Floor, Room, Square, Tile }
+import ./ladder { Length, Move, Pose, poses_ending_on, touches }
 import ./search { Mover, Reach, Step, explore, is_route, pose_after, walker }
 
-part proofs/puzzle
+part proofs/puzzle, proofs/paper
 
 pub data Plan {
   floor: Floor,
@@ -16,6 +16,15 @@ pub data Plan {
 // A walker sets out from the ladder's left or top end.
 pub fn Plan.walk_start(self) -> Pose { standing(@start.x, @start.y) }
 pub fn Plan.walk_end(self) -> Pose { standing(@mat.x, @mat.y) }
+
+// Whether a ladder of two squares or more starts in the house, and the mat is outside its one exit.
+pub fn Plan.is_well_formed(self) -> Bool {
+  @length > 1 and @is_indoors(@start) and @floor.has_one_exit(@mat)
+}
+
+fn Plan.is_indoors(self, pose: Pose) -> Bool {
+  pose.x + pose.span_x(@length) < @floor.width and pose.y + pose.span_y(@length) < @floor.height
+}
 
 // A walker never swings, so its axis never changes.
 fn standing(x: Coordinate, y: Coordinate) -> Pose { Pose { x, y, axis: :across } }
@@ -40,6 +49,8 @@ pub type Puzzle {
   // The rooms that the ladder has to turn in, and that no shortest walk enters.
   pub readonly side_rooms: List<Room>,
 }
+  claim @plan.is_well_formed()
+
   // The key gets an end of the ladder to the mat by legal moves, and no way there is shorter.
   claim is_way_out(@plan, @key)
   claim every route: List<Step> {
@@ -93,8 +104,49 @@ spec fn stays_out(plan: Plan, walk: [Step], room: Room) -> Bool {
 
 spec fn is_in(pose: Pose, room: Room) -> Bool { room.has(pose.x, pose.y) }
 
+// Whether the paper ladder can make this move without touching the house's walls and pillars.
+pub spec fn fits_on_paper(plan: Plan, from: Pose, move: Move) -> Bool {
+  every tile: Tile {
+    if plan.floor.is_built(tile) { not touches(plan.length, from, move, tile) }
+  }
+}
+
+// Whether a child could get an end to the mat by these moves. This asks nothing of the search's own
+// rules for which moves are allowed.
+pub spec fn is_steered_out(plan: Plan, route: [Step]) -> Bool {
+  pose_after(plan.start, route, route.size).has_end_on(plan.length, plan.mat.x, plan.mat.y)
+    and every at in 0..route.size {
+      step = route[at]
+      step.from == pose_after(plan.start, route, at)
+        and step.from.after(plan.length, step.move) == step.to
+        and fits_on_paper(plan, step.from, step.move)
+    }
+}
+
+// A child can follow the key.
+pub proof fn key_can_be_followed(puzzle: Puzzle) {
+  claim is_steered_out(puzzle.plan, puzzle.key)
+
+  prove every step in puzzle.key { fits_on_paper(puzzle.plan, step.from, step.move) } by {
+    clear_move_fits(puzzle.plan, step.from, step.move)
+  }
+}
+
+// A child can't get out in fewer moves, or without turning in each side room.
+pub proof fn key_cannot_be_beaten(puzzle: Puzzle, route: List<Step>) {
+  require is_steered_out(puzzle.plan, route)
+  claim puzzle.key.size <= route.size
+  claim every room in puzzle.side_rooms {
+    any step in route { step.turns_in(puzzle.plan.length, room) }
+  }
+
+  begins_with_a_way_out(puzzle.plan, route, 0)
+}
+
 // Returns none unless the ladder can get out, and only by turning in a side room.
 pub fn Puzzle.of(take plan: Plan) -> Puzzle? {
+  require plan.is_well_formed()
+
   key = try plan.route(none)
   from_start = explore(plan.floor, walker, plan.walk_start())
   from_exit = explore(plan.floor, walker, plan.walk_end())

@@ -30,3 +30,15 @@ test "a room isn't a side room if just one of several shortest walks enters it" 
   plan = Plan { ..study_plan(), rooms: [Room { left: 3, top: 0, right: 7, bottom: 3 }] }
   expect plan.route(plan.rooms[0]) is none and Puzzle.of(plan) is none
 }
+
+test "a plan isn't well formed with a second gap in its walls, or with its mat or start astray" {
+  plan = study_plan()
+  expect plan.is_well_formed()
+  expect not Plan { ..plan, mat: Square { x: each(2, 4), y: 4 } }.is_well_formed()
+  expect not Plan { ..plan, mat: Square { x: 3, y: each(3, 5) } }.is_well_formed()
+  expect not Plan { ..plan, start: Pose { x: 5, y: 0, axis: :across } }.is_well_formed()
+
+  var leaky = copy plan
+  leaky.floor.set(each(Tile { x: 14, y: 3 }, Tile { x: 1, y: 8 }), false)
+  expect not leaky.is_well_formed()
+}

@@ -27,9 +27,7 @@ proof fn begins_with_a_way_out(plan: Plan, route: List<Step>, done: Int) {
   decreases route.size - done
   claim any moves in 0..=route.size { is_way_out(plan, route[..moves]) }
 
-  if is_out(plan, pose_after(plan.start, route, done)) {
-    prove is_way_out(plan, route[..done])
-  } else {
+  if not is_out(plan, pose_after(plan.start, route, done)) {
     stays_off_the_ground(plan, route[done])
     begins_with_a_way_out(plan, route, done + 1)
   }
@@ -65,7 +63,7 @@ proof fn stays_off_the_ground(plan: Plan, step: Step) {
   }
 }
 
-// One of a swing's two edges would cross an outer wall, and the post beside it.
+// If a swing went outside, one of its two edges would cross an outer wall, and hit the next post.
 proof fn swing_stays_indoors(plan: Plan, from: Pose, swing: Move) {
   spec pivot = from.pivot(plan.length, swing)
   spec far = 2 * (plan.length - 1)
@@ -78,19 +76,15 @@ proof fn swing_stays_indoors(plan: Plan, from: Pose, swing: Move) {
   claim 0 < (if swing.dx > 0 { pivot.x + far } else { pivot.x - far }) < 2 * plan.floor.width
   claim 0 < (if swing.dy > 0 { pivot.y + far } else { pivot.y - far }) < 2 * plan.floor.height
 
+  // These are the posts. The exit is a gap between posts, so none is missing.
   wall_x = if swing.dx > 0 { 2 * plan.floor.width } else { 0 }
   wall_y = if swing.dy > 0 { 2 * plan.floor.height } else { 0 }
-  prove plan.floor.is_built(Tile { x: wall_x, y: pivot.y + swing.dy })
-  prove plan.floor.is_built(Tile { x: pivot.x + swing.dx, y: wall_y })
-  prove not ladder.is_in_the_way(plan.length, from, swing, Tile {
-    x: wall_x,
-    y: pivot.y + swing.dy,
-  })
-
-  prove not ladder.is_in_the_way(plan.length, from, swing, Tile {
-    x: pivot.x + swing.dx,
-    y: wall_y,
-  })
+  prove every post in [
+    Tile { x: wall_x, y: pivot.y + swing.dy },
+    Tile { x: pivot.x + swing.dx, y: wall_y },
+  ] {
+    plan.floor.is_built(post) and not ladder.is_in_the_way(plan.length, from, swing, post)
+  }
 }
 
 // Only a slide that goes end first fits through the exit.
@@ -114,11 +108,6 @@ proof fn slide_stays_indoors(plan: Plan, from: Pose, slide: Move) {
 
   first = Tile { x: 2 * from.x + 1, y: 2 * from.y + 1 }
   (wall_x, wall_y) = (2 * plan.floor.width, 2 * plan.floor.height)
-  prove plan.floor.is_built(Tile { ..first, x: 0 }) and plan.floor.is_built(Tile { ..first, y: 0 })
   prove plan.floor.is_built(Tile { x: wall_x, y: first.y + 1 })
   prove plan.floor.is_built(Tile { x: first.x + 1, y: wall_y })
-  prove plan.floor.is_built(Tile { ..first, x: wall_x })
-    or (plan.mat.x == plan.floor.width and plan.mat.y == from.y)
-  prove plan.floor.is_built(Tile { ..first, y: wall_y })
-    or (plan.mat.y == plan.floor.height and plan.mat.x == from.x)
 }

@@ -1,4 +1,8 @@
 // Reads a page back, to test what's on the paper and not what was meant to be.
+import ./floor { Room, Tile }
+import ./ladder { Pose }
+import ./puzzle { Plan }
+import ./svg { Bounds, Mark, Picture, Spot, bounds }
 
 // The text between each `before` and the `after` that follows it.
 pub fn each_between(text: Str, before: Str, after: Str) -> List<Text> {
@@ -17,4 +21,165 @@ pub data Block { left: Int, top: Int, right: Int, bottom: Int }
 pub fn blocks(page: Str) -> List<Block> {
   [path] = each_between(page, `<path class="solid" d="`, `"`) else panic("expected one house")
   numbers(path).chunks(5).map(n => Block { left: n[0], top: n[1], right: n[2], bottom: n[3] })
+}
+
+// A rectangle, in hundredths of a square from the house's top left corner.
+pub data Patch { left: Int, top: Int, right: Int, bottom: Int }
+
+pub fn Patch.holds(self, other: Patch) -> Bool {
+  @left <= other.left and other.right <= @right and @top <= other.top and other.bottom <= @bottom
+}
+
+pub fn Patch.overlaps(self, other: Patch) -> Bool {
+  @left < other.right and other.left < @right and @top < other.bottom and other.top < @bottom
+}
+
+pub fn hundredths(squares: F64) -> Int {
+  (squares * 100.0).round().to_int() else panic("not a number")
+}
+
+pub fn patch(box: Bounds) -> Patch {
+  Patch {
+    left: hundredths(box.left),
+    top: hundredths(box.top),
+    right: hundredths(box.right),
+    bottom: hundredths(box.bottom),
+  }
+}
+
+pub fn around(mark: Mark) -> Patch { patch(bounds(mark.lines.flat_map(line => line))) }
+
+pub fn only(marks: [Mark]) -> Mark {
+  [mark] = marks else panic("expected one mark, but there are {marks.size}")
+  mark
+}
+
+fn grid(picture: Picture) -> Mark {
+  only(picture.marks.filter(mark => mark.lines.size > 2 and mark.lines.all(line => line.size == 2)))
+}
+
+// Measures a picture by the grid that's drawn in it, so a square is 1 wide.
+pub fn in_squares(picture: Picture) -> Picture {
+  lines = grid(picture).lines
+  (corner, side) = (lines[0][0], lines[1][0].x - lines[0][0].x)
+  frame = Bounds {
+    left: (picture.frame.left - corner.x) / side,
+    top: (picture.frame.top - corner.y) / side,
+    right: (picture.frame.right - corner.x) / side,
+    bottom: (picture.frame.bottom - corner.y) / side,
+  }
+
+  marks = picture.marks.map(mark => Mark {
+    ..mark,
+    scale: mark.scale / side,
+    lines: mark.lines.map(line => line.map(at => Spot {
+      x: (at.x - corner.x) / side,
+      y: (at.y - corner.y) / side,
+    })),
+  })
+
+  Picture { frame, marks }
+}
+
+pub fn with_text(picture: Picture, text: Str) -> Mark {
+  only(picture.marks.filter(mark => mark.text == text))
+}
+
+pub fn walls(picture: Picture) -> List<Patch> {
+  only(picture.marks.filter(mark => mark.get("class") == "solid")).lines
+    .map(line => patch(bounds(line)))
+}
+
+// The mat is what the word EXIT is written on.
+pub fn mat(picture: Picture) -> Patch {
+  word = around(with_text(picture, "EXIT"))
+  around(
+    picture.marks.last_where(
+      mark => mark.tag == "rect" and mark.get("fill") == "#23864b" and around(mark).holds(word)
+    ) else panic("EXIT is on no mat")
+  )
+}
+
+// Every long shape with round ends.
+pub fn ladders(picture: Picture) -> List<Mark> {
+  picture.marks.filter(
+    mark => mark.tag == "rect"
+      and hundredths(2.0 * mark.length("rx")) == hundredths(mark.length("height"))
+  )
+}
+
+pub fn floor_of(picture: Picture, room: Room) -> Mark {
+  only(picture.marks.filter(mark => mark.tag == "path" and around(mark) == room_patch(room)))
+}
+
+// The rest says where things belong. Its sizes are from NOTES.md, and not from the code.
+
+pub fn room_patch(room: Room) -> Patch {
+  Patch {
+    left: 100 * room.left,
+    top: 100 * room.top,
+    right: 100 * room.right,
+    bottom: 100 * room.bottom,
+  }
+}
+
+pub fn ladder_patch(pose: Pose, length: Int) -> Patch {
+  (across, down) = if pose.axis == :across { (length, 1) } else { (1, length) }
+  Patch {
+    left: 100 * pose.x + 20,
+    top: 100 * pose.y + 20,
+    right: 100 * (pose.x + across) - 20,
+    bottom: 100 * (pose.y + down) - 20,
+  }
+}
+
+fn tile_patch(x: Int, y: Int) -> Patch {
+  (across, down) = (if x % 2 == 0 { 10 } else { 45 }, if y % 2 == 0 { 10 } else { 45 })
+  Patch { left: 50 * x - across, top: 50 * y - down, right: 50 * x + across, bottom: 50 * y + down }
+}
+
+// Checks a picture's grid, walls, pillars, mat and rooms.
+pub fn expect_house(picture: Picture, plan: Plan, named: Map<Room, Text>) {
+  (width, height) = (plan.floor.width, plan.floor.height)
+  upright = List.filled_by(width, x => Patch {
+    left: 100 * x,
+    top: 0,
+    right: 100 * x,
+    bottom: 100 * height,
+  })
+
+  level = List.filled_by(height, y => Patch {
+    left: 0,
+    top: 100 * y,
+    right: 100 * width,
+    bottom: 100 * y,
+  })
+
+  expect grid(picture).lines.map(line => patch(bounds(line))) == upright + level
+
+  var solid = List<Patch>()
+  for y in 0..=2 * height {
+    for x in 0..=2 * width {
+      if plan.floor.is_solid(Tile { x, y }) { solid.push(tile_patch(x, y)) }
+    }
+  }
+
+  expect walls(picture) == solid
+
+  // A pillar has two rings on it.
+  rings = picture.marks.filter(mark => mark.tag == "circle" and mark.get("fill") == "#8a849c")
+  pillars = solid.filter(block => block.right - block.left == 90 and block.bottom - block.top == 90)
+  expect rings.size == 2 * pillars.size
+  expect pillars.all(pillar => rings.count(ring => pillar.holds(around(ring))) == 2)
+
+  (left, top) = (100 * plan.mat.x, 100 * plan.mat.y)
+  expect mat(picture) == Patch { left, top, right: left + 100, bottom: top + 100 }
+
+  // No floor is painted over the walls.
+  under = picture.marks[..picture.marks.find_where(mark => mark.get("class") == "solid") else 0]
+  floors = under.filter(mark => mark.tag == "path").map(mark => around(mark))
+  for room in plan.rooms {
+    expect floors.has(room_patch(room))
+    expect room_patch(room).holds(around(with_text(picture, named[room])))
+  }
 }

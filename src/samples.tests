@@ -1,5 +1,6 @@
 import ./floor { Floor, Room, Square }
 import ./ladder { Pose }
+import ./maker { Level }
 import ./puzzle { Plan }
 
 pub const hall = Room { left: 0, top: 0, right: 4, bottom: 4 }
@@ -24,3 +25,18 @@ pub fn study_plan() -> Plan {
   floor.open_exit(Square { x: 3, y: 3 }, mat)
   Plan { floor, rooms: [hall, study], length: 3, start: Pose { x: 0, y: 0, axis: :across }, mat }
 }
+
+// Puzzles to read back from their pages. Hard seed 3 has 19 panels, and hard seed 52 has 105 moves.
+pub const printed: List<(Level, u32)> = [
+  (:easy, 0),
+  (:easy, 1),
+  (:easy, 2),
+  (:easy, 3),
+  (:easy, 4),
+  (:medium, 0),
+  (:medium, 1),
+  (:medium, 2),
+  (:medium, 3),
+  (:hard, 3),
+  (:hard, 52),
+]

@@ -1,18 +1,57 @@
-import ./floor { Tile }
 import ./maker
 import ./puzzle { Plan }
-import ./reading { blocks, each_between }
+import ./reading {
+  Patch, around, each_between, expect_house, hundredths, in_squares, ladder_patch, ladders, only,
+  patch, with_text,
+}
 import ./samples { study_plan }
+import ./svg { Mark, Picture }
 
-test "the page has a block for each solid tile of the house, and no others" {
-  puzzle = maker.make(:easy, u32(each(0..5)))
-  drawn = blocks(draw(puzzle, drawing.room_names(puzzle.plan, 0), ""))
-  for y in 0..=20 {
-    for x in 0..=20 {
-      is_covered = drawn.any(b => b.left < 10 * x < b.right and b.top < 10 * y < b.bottom)
-      expect is_covered == puzzle.plan.floor.is_solid(Tile { x, y })
-    }
+fn sample_page() -> (Puzzle, Map<Room, Text>, Picture) {
+  (level, seed) = each(samples.printed)
+  puzzle = maker.make(level, seed)
+  named = drawing.room_names(puzzle.plan, seed)
+  (puzzle, named, in_squares(only_picture(draw(puzzle, named, ""))))
+}
+
+fn only_picture(sheet: Str) -> Picture {
+  [picture] = svg.read(sheet) else panic("expected one picture")
+  picture
+}
+
+fn dashed(marks: [Mark]) -> List<Mark> { marks.filter(mark => mark.get("stroke-dasharray") != "") }
+
+test "the page has the house that was searched, with its mat, its start and its fewest moves" {
+  set_time_limit(120s)
+  (puzzle, named, paper) = sample_page()
+  expect_house(paper, puzzle.plan, named)
+
+  start = around(only(dashed(ladders(paper))))
+  expect start == ladder_patch(puzzle.plan.start, puzzle.plan.length)
+  expect start.holds(around(with_text(paper, "START")))
+  expect paper.marks.any(mark => mark.text.ends_with("Can you do it in {puzzle.key.size} moves?"))
+}
+
+test "a ladder that's cut out fits the start, has a dot to swing about at each end, and spoils nothing" {
+  set_time_limit(120s)
+  (puzzle, _, paper) = sample_page()
+  box = around(only(dashed(paper.marks).filter(mark => mark.get("fill") == "none")))
+  cut_outs = ladders(paper).map(mark => around(mark)).filter(ladder => box.holds(ladder))
+  expect cut_outs.size == 2 and not cut_outs[0].overlaps(cut_outs[1])
+
+  for ladder in ladders(paper).filter(mark => box.holds(around(mark))) {
+    expect hundredths(ladder.length("width")) == 100 * (puzzle.plan.length - 1) + 60
+    expect hundredths(ladder.length("height")) == 60
+
+    corner = ladder.lines[0][0]
+    dots = paper.marks.filter(mark => mark.tag == "circle" and around(ladder).holds(around(mark)))
+    expect dots.map(
+      dot => (hundredths(dot.middle().x - corner.x), hundredths(dot.middle().y - corner.y))
+    ) == [(30, 30), (100 * (puzzle.plan.length - 1) + 30, 30)]
   }
+
+  expect (reading.walls(paper) + [reading.mat(paper)]).all(part => part.bottom < box.top)
+  expect paper.marks.all(mark => patch(paper.frame).holds(around(mark)))
 }
 
 test "the ladders to cut out have the plan's scale, and the shape of the start" {

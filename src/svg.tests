@@ -21,6 +21,11 @@ pub fn Mark.get(self, name: Str) -> Text { @style.get(name) else "" }
 
 pub fn Mark.length(self, name: Str) -> F64 { number(@style, name) * @scale }
 
+pub fn Mark.middle(self) -> Spot {
+  box = bounds(@lines.flat_map(line => line))
+  Spot { x: (box.left + box.right) / 2.0, y: (box.top + box.bottom) / 2.0 }
+}
+
 // The page comes first, and then each picture inside it.
 pub fn read(page: Str) -> List<Picture> {
   var tags = page.split('<').list()[1..].reversed()

@@ -1,38 +1,76 @@
-import ./drawing { Point }
-import ./maker { Level }
-import ./reading { Block, blocks, each_between, numbers }
+import ./maker
+import ./reading {
+  Patch, around, expect_house, floor_of, hundredths, in_squares, ladder_patch, ladders, only, patch,
+  walls,
+}
+import ./samples
 import ./sheet
+import ./svg { Mark, Picture, Spot }
 
-fn pages(level: Level, seed: Int) -> (Puzzle, Text, Text) {
-  puzzle = maker.make(level, u32(seed))
-  named = drawing.room_names(puzzle.plan, 0)
-  (puzzle, sheet.draw(puzzle, named, ""), draw(puzzle, named, ""))
+// A puzzle, and its key as read back. The map and the panels are measured in squares.
+data Sample {
+  puzzle: Puzzle,
+  named: Map<Room, Text>,
+  pictures: List<Picture>,  // The page and the rest, in the page's own units.
+  map: Picture,
+  panels: List<Picture>,
 }
 
-// The markup of each small picture, after the map.
-fn drawn_panels(key: Str) -> List<Text> { each_between(key, `<svg y="18"`, "</svg>") }
+fn sample() -> Sample {
+  (level, seed) = each(samples.printed)
+  puzzle = maker.make(level, seed)
+  named = drawing.room_names(puzzle.plan, seed)
+  pictures = svg.read(draw(puzzle, named, ""))
+  panels = pictures[2..].map(panel => in_squares(panel))
+  Sample { puzzle, named, pictures, map: in_squares(pictures[1]), panels }
+}
 
-fn drawn_numbers(panel: Str) -> List<(Int, Point)> {
-  each_between(panel, `class="position" transform="translate(`, "</text>").map(position => {
-    at = numbers(position.cut(')').0)
-    moves = position.cut_last('>').1?.to_int() else panic("expected a number")
-    (moves, Point { x: at[0], y: at[1] })
+fn positions_of(steps: [Step]) -> List<Pose> {
+  steps.map(step => step.from) + [steps[steps.size - 1].to]
+}
+
+fn middle_of(pose: Pose, length: Int) -> (Int, Int) {
+  box = ladder_patch(pose, length)
+  ((box.left + box.right) / 2, (box.top + box.bottom) / 2)
+}
+
+fn rounded(spot: Spot) -> (Int, Int) { (hundredths(spot.x), hundredths(spot.y)) }
+
+// Each number in a panel, with the disc that it's written on.
+fn drawn_numbers(panel: Picture) -> List<(Int, Mark)> {
+  panel.marks.filter(mark => mark.get("class") == "position").chunks(2).map(pair => {
+    expect around(pair[0]).holds(around(pair[1]))
+    (pair[1].text.to_int() else panic("expected a number"), pair[0])
   })
 }
 
+// The moves that a panel says it shows.
+fn steps_in(panel: Picture, puzzle: Puzzle) -> List<Step> {
+  drawn = drawn_numbers(panel)
+  puzzle.key[drawn[0].0..drawn[drawn.size - 1].0]
+}
+
+test "the map and each panel have the house that was searched" {
+  set_time_limit(120s)
+  Sample { puzzle, named, map, panels, .. } = sample()
+  for picture in [map] + panels { expect_house(picture, puzzle.plan, named) }
+  expect (walls(map) + [reading.mat(map)]).all(part => patch(map.frame).holds(part))
+}
+
 test "every position is numbered in order, inside its picture and clear of the other numbers" {
-  (puzzle, _, key) = pages(each(Level.easy, Level.medium), each(0..4))
-  positions = poses(puzzle.key)
+  set_time_limit(120s)
+  Sample { puzzle, panels, .. } = sample()
+  positions = positions_of(puzzle.key)
   var next = 0
-  for panel in drawn_panels(key) {
-    view = numbers(each_between(panel, `viewBox="`, `"`)[0])
-    drawn = drawn_numbers(panel)
-    for at, (moves, spot) in drawn {
-      expect moves == next + at and spot == middle(positions[moves], puzzle.plan.length)
-      expect view[0] + 9 <= spot.x <= view[0] + view[2] - 9
-      expect view[1] + 9 <= spot.y <= view[1] + view[3] - 9
+  for panel in panels {
+    (view, drawn) = (patch(panel.frame), drawn_numbers(panel))
+    for at, (moves, disc) in drawn {
+      (x, y) = rounded(disc.middle())
+      expect moves == next + at and (x, y) == middle_of(positions[moves], puzzle.plan.length)
+      expect view.left + 45 <= x <= view.right - 45 and view.top + 45 <= y <= view.bottom - 45
       for (_, other) in drawn[..at] {
-        expect (spot.x - other.x).pow(2) + (spot.y - other.y).pow(2) >= 20 * 20
+        (other_x, other_y) = rounded(other.middle())
+        expect (x - other_x).pow(2) + (y - other_y).pow(2) >= 100 * 100
       }
     }
 
@@ -42,34 +80,68 @@ test "every position is numbered in order, inside its picture and clear of the o
   expect next == puzzle.key.size
 }
 
-fn distance(x: F64, y: F64, block: Block) -> F64 {
-  dx = max(max(F64(block.left) - x, x - F64(block.right)), 0.0)
-  dy = max(max(F64(block.top) - y, y - F64(block.bottom)), 0.0)
-  (dx * dx + dy * dy).sqrt()
+test "a panel outlines the ladder at each of its numbers, and ends with the wooden one" {
+  set_time_limit(120s)
+  Sample { puzzle, map, panels, .. } = sample()
+  expect around(only(ladders(map))) == ladder_patch(puzzle.plan.start, puzzle.plan.length)
+  for panel in panels {
+    shapes =
+      positions_of(steps_in(panel, puzzle)).map(pose => ladder_patch(pose, puzzle.plan.length))
+    expect ladders(panel).map(mark => around(mark)) == shapes + shapes.last_items(1)
+    expect shapes.all(shape => patch(panel.frame).holds(shape))
+  }
+}
+
+fn ends_of(pose: Pose, length: Int) -> List<(Int, Int)> {
+  box = ladder_patch(pose, length)
+  [(box.left + 30, box.top + 30), (box.right - 30, box.bottom - 30)]
+}
+
+fn distance(a: Spot, b: Spot) -> F64 { (a.x - b.x).hypot(a.y - b.y) }
+
+// Checks that a picture has a sweep for each swing, and no others.
+fn expect_sweeps(picture: Picture, steps: [Step], length: Int, paper_walls: [Patch]) {
+  swings = steps.filter(step => step.from.axis != step.to.axis)
+  drawn = picture.marks.filter(mark => mark.get("class") == "sweep")
+  expect drawn.size == 3 * swings.size
+  for at, swing in swings {
+    [area, shaft, head] = drawn[3 * at..3 * at + 3] else panic("a sweep has an arrow")
+    [outline] = area.lines else panic("expected one outline")
+    (pivot, rim) = (outline[0], outline[1..outline.size - 1])
+    (first, last) = (rim[0], rim[rim.size - 1])
+    expect [rounded(pivot), rounded(first)].sorted() == ends_of(swing.from, length)
+    expect [rounded(pivot), rounded(last)].sorted() == ends_of(swing.to, length)
+
+    // It's a quarter disc, and its round border adds the ladder's width.
+    span = 100 * (length - 1)
+    expect rim.all(spot => hundredths(distance(spot, pivot)) == span)
+    expect around(area) == patch(svg.bounds([pivot, first, last]))
+    expect hundredths(area.length("stroke-width")) == 60 and area.get("stroke-linejoin") == "round"
+    expect area.get("fill") == area.get("stroke") and area.get("fill") != "none"
+    expect patch(picture.frame).holds(around(area).grown(30))
+
+    // The arrow points to where the ladder ends up.
+    expect around(area).holds(around(shaft)) and around(area).holds(around(head))
+    expect distance(head.middle(), last) < distance(shaft.lines[0][0], last)
+
+    near = paper_walls.filter(wall => wall.overlaps(around(area).grown(31)))
+    for tip in rim {
+      for along in 0..=span by 20 {
+        part = F64(along) / F64(span)
+        spot = Spot { x: pivot.x + (tip.x - pivot.x) * part, y: pivot.y + (tip.y - pivot.y) * part }
+        expect near.all(wall => wall.distance_to(spot) > 0.3)
+      }
+    }
+  }
 }
 
 test "each drawn sweep joins its two positions, and misses the walls on the child's page" {
-  (puzzle, plan_page, key) = pages(each(Level.easy, Level.medium), each(0..4))
-  walls = blocks(plan_page)
-  expect blocks(key) == walls
-
-  swings = puzzle.key.filter(step => step.move.is_swing)
-  drawn = drawn_panels(key).flat_map(panel => each_between(panel, `transform="matrix(`, "A"))
-  expect drawn.size == swings.size
-  for at, sweep in drawn {
-    [a, b, c, d, x, y] = numbers(sweep.cut(')').0) else panic("expected a matrix")
-    span = sweep.cut_last('H').1?.to_int() else panic("expected a radius")
-    (from, to) = (swings[at].from, swings[at].to)
-    expect middle(from, puzzle.plan.length) == Point { x: x + a * span / 2, y: y + b * span / 2 }
-    expect middle(to, puzzle.plan.length) == Point { x: x + c * span / 2, y: y + d * span / 2 }
-
-    for degrees in 0..=90 by 5 {
-      for along in 0..=span by 4 {
-        u = F64(along) * F64(degrees).to_radians().cos()
-        v = F64(along) * F64(degrees).to_radians().sin()
-        spot = (F64(x) + F64(a) * u + F64(c) * v, F64(y) + F64(b) * u + F64(d) * v)
-        expect walls.all(wall => distance(spot.0, spot.1, wall) > 6.0)
-      }
-    }
+  set_time_limit(120s)
+  Sample { puzzle, named, map, panels, .. } = sample()
+  paper_walls = walls(in_squares(svg.read(sheet.draw(puzzle, named, ""))[0]))
+  expect walls(map) == paper_walls
+  expect_sweeps(map, puzzle.key, puzzle.plan.length, paper_walls)
+  for panel in panels {
+    expect_sweeps(panel, steps_in(panel, puzzle), puzzle.plan.length, paper_walls)
   }
 }

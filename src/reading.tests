@@ -10,19 +10,6 @@ pub fn each_between(text: Str, before: Str, after: Str) -> List<Text> {
   pieces[1..].map(piece => "{piece.cut_text(after).0}")
 }
 
-pub fn numbers(text: Str) -> List<Int> {
-  separators = ascii_set(" MHVz")
-  text.split_in(separators).filter_map(word => word.to_int())
-}
-
-pub data Block { left: Int, top: Int, right: Int, bottom: Int }
-
-// The walls and pillars.
-pub fn blocks(page: Str) -> List<Block> {
-  [path] = each_between(page, `<path class="solid" d="`, `"`) else panic("expected one house")
-  numbers(path).chunks(5).map(n => Block { left: n[0], top: n[1], right: n[2], bottom: n[3] })
-}
-
 // A rectangle, in hundredths of a square from the house's top left corner.
 pub data Patch { left: Int, top: Int, right: Int, bottom: Int }
 
@@ -32,6 +19,22 @@ pub fn Patch.holds(self, other: Patch) -> Bool {
 
 pub fn Patch.overlaps(self, other: Patch) -> Bool {
   @left < other.right and other.left < @right and @top < other.bottom and other.top < @bottom
+}
+
+pub fn Patch.grown(self, margin: Int) -> Patch {
+  Patch {
+    left: @left - margin,
+    top: @top - margin,
+    right: @right + margin,
+    bottom: @bottom + margin,
+  }
+}
+
+// The spot and the distance are in squares.
+pub fn Patch.distance_to(self, spot: Spot) -> F64 {
+  dx = max(max(F64(@left) / 100.0 - spot.x, spot.x - F64(@right) / 100.0), 0.0)
+  dy = max(max(F64(@top) / 100.0 - spot.y, spot.y - F64(@bottom) / 100.0), 0.0)
+  (dx * dx + dy * dy).sqrt()
 }
 
 pub fn hundredths(squares: F64) -> Int {

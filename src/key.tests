@@ -1,7 +1,7 @@
 import ./maker
 import ./reading {
   Patch, around, expect_house, floor_of, hundredths, in_squares, ladder_patch, ladders, only, patch,
-  walls,
+  room_patch, walls, with_text,
 }
 import ./samples
 import ./sheet
@@ -144,4 +144,115 @@ test "each drawn sweep joins its two positions, and misses the walls on the chil
   for panel in panels {
     expect_sweeps(panel, steps_in(panel, puzzle), puzzle.plan.length, paper_walls)
   }
+}
+
+fn trails(picture: Picture) -> List<(Text, List<(Int, Int)>)> {
+  lines = picture.marks.filter(mark => mark.tag == "polyline")
+  lines.map(line => (line.get("stroke"), line.lines[0].map(spot => rounded(spot))))
+}
+
+fn middles(steps: [Step], length: Int) -> List<(Int, Int)> {
+  positions_of(steps).map(pose => middle_of(pose, length))
+}
+
+// The sample that the legend has to the left of these words.
+fn legend_for(page: Picture, words: Str) -> Mark {
+  label = with_text(page, words).middle()
+  samples = page.marks.filter(mark => mark.tag != "text" and mark.middle().x < label.x)
+  samples.min_by(mark => distance(mark.middle(), label)) else panic("there's no legend")
+}
+
+test "the trails and the tinted rooms are what the legend says they are" {
+  set_time_limit(120s)
+  Sample { puzzle, pictures, map, panels, .. } = sample()
+  (page, length) = (pictures[0], puzzle.plan.length)
+  carried = legend_for(page, "The trail of the ladder's middle").get("stroke")
+  walked = legend_for(page, "A shortest walk, of {puzzle.walk.size} steps").get("stroke")
+  expect carried != walked
+  expect trails(map) == [(carried, middles(puzzle.key, length)), (walked, middles(puzzle.walk, 1))]
+  for panel in panels {
+    expect trails(panel).map(trail => trail.1) == [middles(steps_in(panel, puzzle), length)]
+  }
+
+  tint = legend_for(page, "No shortest walk comes in here, but").get("fill")
+  for picture in [map] + panels {
+    tinted = puzzle.plan.rooms.filter(room => floor_of(picture, room).get("fill") == tint)
+    expect tinted == puzzle.side_rooms
+  }
+}
+
+// The side room that holds the middle of a swing's square.
+fn side_room_of(step: Step, puzzle: Puzzle) -> Room? {
+  (a, b) = (ladder_patch(step.from, puzzle.plan.length), ladder_patch(step.to, puzzle.plan.length))
+  x = (min(a.left, b.left) + max(a.right, b.right)) / 2
+  y = (min(a.top, b.top) + max(a.bottom, b.bottom)) / 2
+  middle = Patch { left: x, top: y, right: x, bottom: y }.grown(1)
+  if step.from.axis == step.to.axis { return none }
+  puzzle.side_rooms.first_where(room => room_patch(room).holds(middle))
+}
+
+test "the summary has the key's moves and swings, and its first turn in each side room" {
+  set_time_limit(120s)
+  Sample { puzzle, named, pictures, .. } = sample()
+  lines = pictures[0].marks.map(mark => mark.text)
+  swings = puzzle.key.count(step => step.from.axis != step.to.axis)
+  expect lines.has(
+    "The fewest moves: {puzzle.key.size}, with {swings.with_noun("swing", "swings")}."
+  )
+
+  var seen = Set<Room>(), turns = List<Text>()
+  for at, step in puzzle.key {
+    room = side_room_of(step, puzzle) else continue
+    if not seen.has(room) { turns.push("the {named[room]}, at move {at + 1}") }
+    seen.add(room)
+  }
+
+  expect turns.size == puzzle.side_rooms.size
+  expect lines.filter(line => line.contains(", at move ")) == turns
+}
+
+test "a panel's heading has its first and last numbers, and the side room that it turns in" {
+  set_time_limit(120s)
+  Sample { puzzle, named, pictures, panels, .. } = sample()
+  for at, panel in panels {
+    frame = patch(pictures[at + 2].frame)
+    above = Patch { ..frame, top: frame.top - (frame.bottom - frame.top) / 10, bottom: frame.top }
+    heading = pictures[0].marks.filter(mark => mark.tag == "text" and above.holds(around(mark)))
+    drawn = drawn_numbers(panel)
+    rooms = steps_in(panel, puzzle).filter_map(step => side_room_of(step, puzzle))
+    notes = rooms.map(room => "Turn in the {named[room]}")
+    expect heading.size == 2 and heading[0].text == "{drawn[0].0} to {drawn[drawn.size - 1].0}"
+    expect if notes.is_empty() { heading[1].text == "" } else { notes.has(heading[1].text) }
+  }
+}
+
+test "the pictures fit on the page, clear of each other and of its words" {
+  set_time_limit(120s)
+  pictures = sample().pictures
+  page = patch(pictures[0].frame)
+  expect pictures[0].marks.all(mark => page.holds(around(mark)))
+
+  words = pictures[0].marks.filter(mark => mark.tag == "text").map(mark => around(mark))
+  frames = pictures[1..].map(picture => patch(picture.frame))
+  for at, frame in frames {
+    expect page.holds(frame) and not (frames[..at] + words).any(other => other.overlaps(frame))
+  }
+}
+
+// A digit of the page's bold font is 0.71 of its size wide.
+test "a number is no wider than its disc, even with three digits" {
+  set_time_limit(120s)
+  for panel in sample().panels {
+    for pair in panel.marks.filter(mark => mark.get("class") == "position").chunks(2) {
+      size = pair[1].length("font-size")
+      expect 0.71 * size * F64(pair[1].text.size) <= 2.0 * pair[0].length("r")
+    }
+  }
+}
+
+test "the samples include a crowded key, and one with more than 99 moves" {
+  set_time_limit(120s)
+  expect samples.printed.has((:hard, 3)) and samples.printed.has((:hard, 52))
+  expect stages.split(maker.make(:hard, 3).key, 4).size == 19
+  expect maker.make(:hard, 52).key.size == 105
 }

@@ -1,9 +1,8 @@
-import math { pi }
+import ./child { Push, is_near, pushed, pushes }
+import ./svg { Spot }
 
 // A paper ladder, moved a little at a time. It shares no geometry with the code, and measures in
 // squares, with (0, 0) at the top left corner of the house.
-data Spot { x: F64, y: F64 }
-
 const paper_radius = 0.3
 
 fn paper_ends(pose: Pose, length: Int) -> (Spot, Spot) {
@@ -13,41 +12,6 @@ fn paper_ends(pose: Pose, length: Int) -> (Spot, Spot) {
     :down => (first, Spot { ..first, y: first.y + F64(length - 1) })
   }
 }
-
-fn turned(spot: Spot, pivot: Spot, angle: F64) -> Spot {
-  (x, y) = (spot.x - pivot.x, spot.y - pivot.y)
-  Spot {
-    x: pivot.x + x * angle.cos() - y * angle.sin(),
-    y: pivot.y + x * angle.sin() + y * angle.cos(),
-  }
-}
-
-// The eight ways that a child can move it.
-type Push = slide(F64, F64) | swing(about_first: Bool, angle: F64)
-
-const pushes: List<Push> = [
-  :slide(1.0, 0.0),
-  :slide(-1.0, 0.0),
-  :slide(0.0, 1.0),
-  :slide(0.0, -1.0),
-  :swing(true, pi / 2.0),
-  :swing(true, -pi / 2.0),
-  :swing(false, pi / 2.0),
-  :swing(false, -pi / 2.0),
-]
-
-fn pushed(ends: (Spot, Spot), push: Push, part: F64) -> (Spot, Spot) {
-  (a, b) = ends
-  match push {
-    :slide(x, y) =>
-      (Spot { x: a.x + x * part, y: a.y + y * part }, Spot { x: b.x + x * part, y: b.y + y * part })
-    :swing(about_first, angle) => {
-      if about_first { (a, turned(b, a, angle * part)) } else { (turned(a, b, angle * part), b) }
-    }
-  }
-}
-
-fn is_near(a: Spot, b: Spot) -> Bool { (a.x - b.x).abs() + (a.y - b.y).abs() < 0.001 }
 
 fn lies_at(ends: (Spot, Spot), pose: Pose, length: Int) -> Bool {
   (a, b) = paper_ends(pose, length)

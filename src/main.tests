@@ -1,5 +1,9 @@
 // These tests run the real main on a simulated machine.
 import server/scenarios { read_file, run_command }
+import ./child { Board, ends_of, place_of }
+import ./reading { in_squares, ladders }
+import ./samples
+import ./svg { Picture }
 
 fn with_tool(scene: fn()) {
   scenarios.run(main, autostart: false, files: [("taken", "")], scene)
@@ -35,5 +39,39 @@ test "a wrong option exits with 2, and a folder that can't be made with 1" with 
 
     ran = run_command("--level easy --out taken")
     expect ran.exit_code == 1 and ran.stdout == "" and ran.stderr.contains("taken")
+  })
+}
+
+fn saved_page(name: Str) -> List<Picture> {
+  svg.read(read_file("./{name}") else panic("it wasn't saved"))
+}
+
+test "a child with just the saved pages can follow the key, and finds no shorter way"
+    with scenarios {
+  set_time_limit(120s)
+  (level, seed) = each(samples.printed)
+  with_tool(() => {
+    ran = run_command("--level {level.name} --seed {seed}")
+    paper = in_squares(saved_page("ladder-{level.name}-{seed}-plan.svg")[0])
+    key_pictures = saved_page("ladder-{level.name}-{seed}-key.svg")
+    board = Board(paper)
+    fewest = board.fewest_moves() else panic("there's no way out")
+    expect ran.stdout.ends_with("({fewest} moves).\n")
+    expect paper.marks.any(mark => mark.text.ends_with("in {fewest} moves?"))
+    expect key_pictures[0].marks.any(mark => mark.text.starts_with("The fewest moves: {fewest},"))
+
+    var ladder = board.start, moves = 0
+    for panel in key_pictures[2..] {
+      // A panel begins where the one before it ended, and draws its last position twice.
+      drawn = ladders(in_squares(panel)).map(mark => ends_of(mark))
+      expect place_of(drawn[0]) == place_of(ladder)
+      for next in drawn[1..drawn.size - 1] {
+        expect board.next(ladder).any(ends => place_of(ends) == place_of(next))
+        ladder = next
+        moves += 1
+      }
+    }
+
+    expect board.is_out(ladder) and moves == fewest
   })
 }

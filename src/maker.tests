@@ -1,3 +1,4 @@
+import ./floor { wall_between }
 import ./ladder { Pose }
 import ./samples
 
@@ -13,10 +14,28 @@ fn steps_between(plan: Plan, from: Pose, to: Pose) -> Size? {
   explore(plan.floor, walker, from).moves_to(to)
 }
 
+// The pairs of rooms that a walker can step between.
+fn doorways(plan: Plan) -> Set<(Int, Int)> {
+  var pairs = Set<(Int, Int)>()
+  for at, room in plan.rooms {
+    for from in room.squares() {
+      for to in [Square { ..from, x: from.x + 1 }, Square { ..from, y: from.y + 1 }] {
+        next = plan.rooms.find_where(other => other.has(to.x, to.y)) else continue
+        if next != at and not plan.floor.is_solid(wall_between(from, to)) { pairs.add((at, next)) }
+      }
+    }
+  }
+
+  pairs
+}
+
 fn check(puzzle: Puzzle, level: Level) {
   plan = puzzle.plan
   expect puzzle.side_rooms.size >= level.side_rooms and puzzle.key.size >= level.moves
   expect is_passable(plan)
+
+  // Every room can be reached, so with this few doorways they're a tree, and have no loop.
+  expect doorways(plan).size == plan.rooms.size - 1
   for x in 0..plan.length {
     expect not plan.floor.is_solid(Square { x, y: plan.start.y }.tile())
   }
@@ -43,7 +62,15 @@ test "a medium puzzle needs its side rooms" {
 
 test "a hard puzzle needs its side rooms" {
   set_time_limit(120s)
-  check(make(:hard, 0), :hard)
+  check(make(:hard, each(0, 3, 52)), :hard)
+}
+
+test "the levels are as README.md lists them" {
+  (level, side, length, side_rooms, moves) =
+    each((Level.easy, 10, 3, 1, 22), (Level.medium, 14, 4, 2, 40), (Level.hard, 18, 4, 3, 64))
+  plan = make(level, 0).plan
+  expect plan.floor.width == side and plan.floor.height == side and plan.length == length
+  expect level.side_rooms == side_rooms and level.moves == moves
 }
 
 test "a seed gives the same puzzle each time, and another seed doesn't" {

@@ -47,6 +47,9 @@ pub data Mover { length: Length, no_turns_in: Room? = none }
 pub const walker = Mover { length: 1 }
 
 fn Mover.may_try(self, step: Step) -> Bool {
+  // No slide is ruled out, so a walker may take any step that has room.
+  claim step.move.is_swing or result
+
   if step.move.is_swing and @length == 1 { return false }
   not (@no_turns_in is some(room) and step.turns_in(@length, room))
 }

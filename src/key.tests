@@ -120,7 +120,8 @@ fn expect_sweeps(picture: Picture, steps: [Step], length: Int, paper_walls: [Pat
     expect area.get("fill") == area.get("stroke") and area.get("fill") != "none"
     expect patch(picture.frame).holds(around(area).grown(30))
 
-    // The arrow points to where the ladder ends up.
+    // The arrow curves around the pivot, and points to where the ladder ends up.
+    expect Set.of(shaft.lines[0].map(spot => hundredths(distance(spot, pivot)))).size == 1
     expect around(area).holds(around(shaft)) and around(area).holds(around(head))
     expect distance(head.middle(), last) < distance(shaft.lines[0][0], last)
 

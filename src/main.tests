@@ -18,6 +18,7 @@ test "it saves the pages in a new folder, and the same ones for the same seed" w
     for name in ["ladder-easy-7-plan.svg", "ladder-easy-7-key.svg"] {
       page = read_file("class/monday/{name}") else panic("it wasn't saved")
       expect page.starts_with("<svg") and read_file("./{name}") == page
+      expect page.contains(`width="190mm" height="254mm" viewBox="0 0 760 1016"`)
       expect page.contains("The Key") == name.contains("key")
     }
   })

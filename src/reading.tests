@@ -89,8 +89,11 @@ pub fn with_text(picture: Picture, text: Str) -> Mark {
 }
 
 pub fn walls(picture: Picture) -> List<Patch> {
-  only(picture.marks.filter(mark => mark.get("class") == "solid")).lines
-    .map(line => patch(bounds(line)))
+  solid = only(picture.marks.filter(mark => mark.get("class") == "solid"))
+
+  // They're in dark ink, and have no border to make them thicker.
+  expect solid.get("fill") == "#33303d" and solid.get("opacity") == "" and solid.get("stroke") == ""
+  solid.lines.map(line => patch(bounds(line)))
 }
 
 // The mat is what the word EXIT is written on.

@@ -227,6 +227,12 @@ test "a panel's heading has its first and last numbers, and the side room that i
   }
 }
 
+test "two turns in side rooms that are next to each other both get a heading" {
+  puzzle = maker.make(:easy, 41)
+  page = draw(puzzle, drawing.room_names(puzzle.plan, 41), "")
+  expect reading.each_between(page, ">Turn in the ", "<") == ["Cat Room", "Bathroom"]
+}
+
 test "the pictures fit on the page, clear of each other and of its words" {
   set_time_limit(120s)
   pictures = sample().pictures

@@ -18,6 +18,10 @@ data Sample {
 
 fn sample() -> Sample {
   (level, seed) = each(samples.printed)
+  sample_of(level, seed)
+}
+
+fn sample_of(level: maker.Level, seed: u32) -> Sample {
   puzzle = maker.make(level, seed)
   named = drawing.room_names(puzzle.plan, seed)
   pictures = svg.read(draw(puzzle, named, ""))
@@ -212,9 +216,10 @@ test "the summary has the key's moves and swings, and its first turn in each sid
   expect lines.filter(line => line.contains(", at move ")) == turns
 }
 
-test "a panel's heading has its first and last numbers, and the side room that it turns in" {
+test "a panel's heading has its first and last numbers, and every side room that it turns in" {
   set_time_limit(120s)
-  Sample { puzzle, named, pictures, panels, .. } = sample()
+  (level, seed) = each(samples.printed + samples.many)
+  Sample { puzzle, named, pictures, panels, .. } = sample_of(level, seed)
   for at, panel in panels {
     frame = patch(pictures[at + 2].frame)
     above = Patch { ..frame, top: frame.top - (frame.bottom - frame.top) / 10, bottom: frame.top }
@@ -223,7 +228,8 @@ test "a panel's heading has its first and last numbers, and the side room that i
     rooms = steps_in(panel, puzzle).filter_map(step => side_room_of(step, puzzle))
     notes = rooms.map(room => "Turn in the {named[room]}")
     expect heading.size == 2 and heading[0].text == "{drawn[0].0} to {drawn[drawn.size - 1].0}"
-    expect if notes.is_empty() { heading[1].text == "" } else { notes.has(heading[1].text) }
+    expect notes.is_empty() == (heading[1].text == "")
+    expect notes.all(note => note == heading[1].text)
   }
 }
 

@@ -104,7 +104,7 @@ const panels_width = 730
 const panels_height = 606
 
 fn panels(puzzle: Puzzle, named: Map<Room, Text>) -> Html {
-  all_stages = stages.split(puzzle.key, puzzle.plan.length)
+  all_stages = stages.split(puzzle)
   count = all_stages.size
   columns = List.filled_by(count, n => n + 1).max_by(n => scale_for(count, n))
     else panic("a key has a move")
@@ -138,8 +138,7 @@ fn panel(puzzle: Puzzle, named: Map<Room, Text>, stage: Stage) -> Html {
   var numbers = List<Html>()
   for at, pose in positions { numbers.push(number(stage.first + at, pose, length)) }
 
-  turn = puzzle.side_rooms.first_where(room => stage.steps.any(step => step.turns_in(length, room)))
-  note = if turn is some(room) { "Turn in the {named[room]}" } else { "" }
+  note = if stage.side_room is some(room) { "Turn in the {named[room]}" } else { "" }
   """
     <text y="13" font-size="11" font-weight="bold">{stage.first} to {stage.first + stage.steps.size}</text>
     <text x="190" y="13" font-size="10" text-anchor="end" fill="{side_room_color}">{note}</text>

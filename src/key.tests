@@ -266,6 +266,6 @@ test "a number is no wider than its disc, even with three digits" {
 test "the samples include a crowded key, and one with more than 99 moves" {
   set_time_limit(120s)
   expect samples.printed.has((:hard, 3)) and samples.printed.has((:hard, 52))
-  expect stages.split(maker.make(:hard, 3).key, 4).size == 19
+  expect stages.split(maker.make(:hard, 3)).size == 19
   expect maker.make(:hard, 52).key.size == 105
 }

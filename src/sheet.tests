@@ -70,3 +70,14 @@ test "every room has a name of its own, even in a house with more rooms than nam
 
   expect Set.of(drawing.room_names(Plan { ..study_plan(), rooms }, 0).values()).size == 100
 }
+
+test "a room's name isn't under a pillar, even if no two of its free squares are side by side" {
+  (level, seed) = each((maker.Level.easy, u32(249)), (maker.Level.hard, u32(26)))
+  puzzle = maker.make(level, seed)
+  named = drawing.room_names(puzzle.plan, seed)
+  paper = in_squares(only_picture(draw(puzzle, named, "")))
+  for _, name in named {
+    middle = around(with_text(paper, name)).grown(10)
+    expect not reading.walls(paper).any(wall => wall.overlaps(middle))
+  }
+}

@@ -88,6 +88,42 @@ pub fn with_text(picture: Picture, text: Str) -> Mark {
   only(picture.marks.filter(mark => mark.text == text))
 }
 
+// How wide each letter of DejaVu Sans is, in hundredths of the font's size, as Chromium measures
+// it.
+const capital_widths = [
+  69, 69, 70, 78, 64, 58, 78, 76, 30, 30, 66, 56, 87, 75, 79, 61, 79, 70, 64, 62, 74, 69, 99, 69,
+  62, 69,
+]
+
+const small_widths = [
+  62, 64, 55, 64, 62, 36, 64, 64, 28, 28, 58, 28, 98, 64, 62, 64, 64, 42, 53, 40, 64, 60, 82, 60,
+  60, 53,
+]
+
+fn letter_width(letter: u8) -> Int {
+  match letter {
+    'A'..='Z' => capital_widths[letter - 'A']
+    'a'..='z' => small_widths[letter - 'a']
+    '0'..='9' => 64
+    ' ' => 32
+    else => panic("an unknown letter")
+  }
+}
+
+// All that a room's name covers.
+pub fn name_patch(picture: Picture, name: Str) -> Patch {
+  mark = with_text(picture, name)
+  expect mark.get("text-anchor") == "middle" and mark.get("font-weight") == ""
+  (at, size) = (mark.middle(), mark.length("font-size"))
+  half = size * F64(name.bytes.sum(letter => letter_width(letter))) / 200.0
+  patch(Bounds {
+    left: at.x - half,
+    top: at.y - 0.76 * size,
+    right: at.x + half,
+    bottom: at.y + 0.24 * size,
+  })
+}
+
 pub fn walls(picture: Picture) -> List<Patch> {
   solid = only(picture.marks.filter(mark => mark.get("class") == "solid"))
 
@@ -186,6 +222,14 @@ pub fn expect_house(picture: Picture, plan: Plan, named: Map<Room, Text>) {
   floors = under.filter(mark => mark.tag == "path").map(mark => around(mark))
   for room in plan.rooms {
     expect floors.has(room_patch(room))
-    expect room_patch(room).holds(around(with_text(picture, named[room])))
+    expect_name(picture, plan, room, named[room])
   }
+}
+
+// Checks that the whole of a name is in its room, with no wall, pillar or start over it.
+pub fn expect_name(picture: Picture, plan: Plan, room: Room, name: Str) {
+  letters = name_patch(picture, name)
+  expect room_patch(room).holds(letters)
+  expect not walls(picture).any(wall => wall.overlaps(letters))
+  expect not ladder_patch(plan.start, plan.length).overlaps(letters)
 }

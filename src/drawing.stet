@@ -105,11 +105,11 @@ pub fn house(plan: Plan, named: Map<Room, Text>) -> Html {
   for x in 0..width by square_size { grid.add("M{x} 0v{height}") }
   for y in 0..height by square_size { grid.add("M0 {y}h{width}") }
 
-  labels = named.map((room, name) => label(plan, room, name))
+  labels = named.filter_map((room, name) => label(plan, room, name))
   mat = center(plan.mat.tile())
   """
     <path d="{grid}" stroke="{ink}" stroke-opacity="0.2" stroke-width="0.4"/>
-    <g font-size="6.5" text-anchor="middle" fill="#6d6880">{labels}</g>
+    <g text-anchor="middle" fill="#6d6880">{labels}</g>
     <rect x="{mat.x - 10}" y="{mat.y - 10}" width="20" height="20" rx="2" fill="#23864b"/>
     <text x="{mat.x}" y="{mat.y + 3}" font-size="6" font-weight="bold" text-anchor="middle" fill="white">EXIT</text>
     {obstacles(plan.floor)}
@@ -121,23 +121,38 @@ pub fn outline(room: Room) -> Text {
   "M{left} {top}H{room.right * square_size}V{room.bottom * square_size}H{left}z"
 }
 
-// A name is two squares wide. It goes as near the middle as it can, off the pillars and the start.
-fn label(plan: Plan, room: Room, name: Str) -> Html {
-  under_start = List.filled_by(plan.length, x => Square { x, y: plan.start.y })
+// A name takes two squares, or else one. A room that has no free square goes without.
+fn label(plan: Plan, room: Room, name: Str) -> Html? {
+  for squares in [2, 1] {
+    at = center(free_spot(plan, room, squares) else continue)
+
+    // A letter is up to two thirds of its size wide, and there may be a wall at each side.
+    width = squares * square_size - 2 * half_width(0)
+    size = min(6.5, 1.5 * F64(width) / F64(name.size))
+    return "<text x='{at.x}' y='{at.y + 2}' font-size='{size.to_fixed(1)}'>{name}</text>"
+  }
+
+  none
+}
+
+// The spot nearest the room's middle that has so many squares' width clear of pillars and the
+// start.
+fn free_spot(plan: Plan, room: Room, squares: Int) -> Tile? {
+  under_start = plan.start.area(plan.length).squares()
   taken = (plan.floor.pillars() + under_start).map(square => square.tile())
   var spots = List<Tile>()
   for row in room.top..room.bottom {
-    for x in 2 * room.left + 2..=2 * room.right - 2 { spots.push(Tile { x, y: 2 * row + 1 }) }
+    y = 2 * row + 1
+    for x in 2 * room.left + squares..=2 * room.right - squares {
+      if not taken.any(tile => tile.y == y and (tile.x - x).abs() <= squares) {
+        spots.push(Tile { x, y })
+      }
+    }
   }
 
-  best = spots.min_by(
-    spot => (
-      taken.count(tile => tile.y == spot.y and (tile.x - spot.x).abs() <= 2),
-      (spot.x - room.left - room.right).abs() + (spot.y - room.top - room.bottom).abs(),
-    )
-  ) else panic("a room is at least two squares wide")
-  at = center(best)
-  "<text x='{at.x}' y='{at.y + 2}'>{name}</text>"
+  spots.min_by(
+    spot => (spot.x - room.left - room.right).abs() + (spot.y - room.top - room.bottom).abs()
+  )
 }
 
 // Every solid tile of the house, at just the size that the ladder was kept clear of.

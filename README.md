@@ -23,21 +23,23 @@ It exits with 2 for a wrong option, and with 1 if it can't save. Pages of the sa
 - The moves are a slide of one square and a quarter turn about either end, and no others. (`moves_are_slides_and_turns` in src/ladder.stet)
 - In an allowed move, no point of the ladder touches a wall or a pillar, even partway through a swing. A move is refused only if some point would. This counts the ladder's width and the walls' thickness. (`never_touches` and `has_room_just_if_it_fits`, in the same file)
 - The key takes the ladder from the start until one end is on the mat, without touching the house. No other way of doing that has fewer moves, whichever end gets there and however the ladder then lies. (`key_can_be_followed` and `key_cannot_be_beaten` in src/puzzle.stet)
-- Every puzzle has a side room, and no shortest walk enters one, however many tie. Every way out has a swing whose middle is inside each side room. (`key_cannot_be_beaten`, the claims on `Puzzle`, and `turns_in` and `turning_enters` in src/search.stet)
+- Every puzzle has a side room, and no shortest walk from the ladder's left end enters one, however many tie. Every way out has a swing whose middle is inside each side room. (`key_cannot_be_beaten`, the claims on `Puzzle`, and `turns_in` and `turning_enters` in src/search.stet)
 
-The proofs stop at the puzzle in memory, and say nothing of the pages. They take the sizes of the ladder, walls and pillars from the code. They also take as given that a slide covers a rectangle and a swing a quarter disc, each grown by half the ladder's width.
+The proofs stop at the puzzle in memory, and say nothing of the pages. They take the sizes of the ladder, walls and pillars, and where each room is, from the code. They also take as given that a slide covers a rectangle and a swing a quarter disc, each grown by half the ladder's width.
 
 ## What's checked on every run
 - The ladder starts inside the house, and the mat is just outside the only gap in its outer walls. The proofs about the key rely on this, and the program panics if it's false.
 - A puzzle has its level's least moves and side rooms. The maker tries houses until one does.
 
 ## What's only tested
-- The pages show the puzzle that was searched. Tests work out where each shape of the SVG lands, and measure the walls, mat, start, cut-outs, ladders, numbers, sweeps, trails and tints. They also read the counts and the headings. They do this for 11 puzzles, including hard seed 3, which has 19 panels, and hard seed 52, which has 105 moves. They don't render a page, and apart from the numbered positions, they check where text is anchored and not how wide it is.
+- The pages show the puzzle that was searched. Tests work out where each shape of the SVG lands, and measure the walls, mat, start, cut-outs, ladders, numbers, sweeps, trails and tints. They also read the counts and the headings. They do this for 11 puzzles, including hard seed 3, which has 19 panels, and hard seed 52, which has 105 moves, and read the headings of 90 more. They don't render a page, and apart from the numbered positions and the rooms' names, they check where text is anchored and not how wide it is.
 - For the same puzzles, a solver that's given only the saved pages can follow the key, and finds no shorter way.
+- No wall, pillar or START covers a room's name, by the letter widths of DejaVu Sans.
 - The sizes are those in NOTES.md, and no move is a close call. This is compared with a ladder that's moved a little at a time, past one wall or pillar in each nearby place.
 - With a side room full of pillars, the ladder is stuck, and the walk takes as many steps as before.
 - Side rooms are dead ends, so the ladder has to come back out, and a walker can reach every free square.
 - The maker finishes, and a seed gives the same puzzle each time.
+- The pages are saved in the folder after `--out`, even if it's reached by a link.
 
 ## The code
 | In src/ | What it has |

@@ -5,17 +5,20 @@
 - **Does the ladder have a front?** The spec gives it none, so either end may go through the exit. To "turn around" is to swing, and come back out facing another way.
 - **What if the ladder needs a room, but only to pass through?** That plan isn't kept. The spec also has the ladder turn in side rooms, so a room counts only if it must turn there.
 - **Which walk is "the shortest", if several tie?** All of them. A room is a side room only if none of them enters it.
-- **Where does the walker start?** On the ladder's left end, as the key's dotted trail does. In about one puzzle in 250, such as easy seed 1763, a shortest walk from another square of START does cross a side room. Counting every square would change those seeds' puzzles.
-- **Does a side room need a wall between it and the next room?** No, a doorway may be as wide as the wall. Half the easy puzzles and most others have such a side room, as easy seed 1 does. On the child's page only a pale tint marks where it begins. Requiring some wall would change most seeds' puzzles.
 
 ## Rules that must always hold
 1. The ladder never passes through a wall or a pillar, even partway through a swing.
 2. If the paper ladder has room for a move, the move is allowed, so a child can't beat the key.
 3. The key leads from the start to the exit, and no way out has fewer moves.
-4. There's no way out without turning in a side room, which no shortest walk enters.
-5. The paper tells the truth: the walls, the cut-out ladder and the key are the ones that were searched, at one scale.
+4. Every puzzle has a side room, and there's no way out without turning in each one.
+5. Wherever on START a walker sets out, no shortest walk from that square to the mat enters a side room.
+6. A side room has at least one square's length of wall between it and each room that it opens onto. A pillar isn't wall.
+7. The paper tells the truth: the walls, the cut-out ladder and the key are the ones that were searched, at one scale.
 
 ## Other rules
+- A room that fails rule 5 or 6 isn't a side room, even if the ladder has to turn in it. It doesn't count toward the level's least number, and the key doesn't tint it or name it as one.
+- A room opens onto another wherever the line between them has no wall, even if a pillar stands in the way. Rooms that aren't side rooms may open along a whole wall.
+- The key's dotted trail and its count of steps begin at the left end of START.
 - A swing is "in" the room that holds the middle of the square that it sweeps. One that only brushes a room through a doorway doesn't count.
 - The rooms are joined as a tree, so every side room is in a dead end, and the ladder has to come back from it.
 - A walker steps left, right, up or down, and can reach every square that has no pillar.

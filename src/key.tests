@@ -234,8 +234,8 @@ test "a panel's heading has its first and last numbers, and every side room that
 }
 
 test "two turns in side rooms that are next to each other both get a heading" {
-  puzzle = maker.make(:easy, 41)
-  page = draw(puzzle, drawing.room_names(puzzle.plan, 41), "")
+  puzzle = maker.make(:easy, samples.close_turns)
+  page = draw(puzzle, drawing.room_names(puzzle.plan, samples.close_turns), "")
   expect reading.each_between(page, ">Turn in the ", "<") == ["Cat Room", "Bathroom"]
 }
 

@@ -44,3 +44,6 @@ pub const printed: List<(Level, u32)> = [
 // More puzzles, for what only comes up in some. They're the ones that are quick to make.
 pub const many: List<(Level, u32)> = List.filled_by(60, n => (Level.easy, u32(5 + n)))
   + List.filled_by(30, n => (Level.medium, u32(4 + n)))
+
+// The easy puzzle of this seed turns in two side rooms, close enough together for one panel.
+pub const close_turns: u32 = 41

@@ -71,9 +71,19 @@ test "every room has a name of its own, even in a house with more rooms than nam
   expect Set.of(drawing.room_names(Plan { ..study_plan(), rooms }, 0).values()).size == 100
 }
 
+// Whether pillars, with or without START, leave the room free squares but no two side by side.
+fn is_squeezed(plan: Plan, room: Room) -> Bool {
+  start = plan.start.area(plan.length)
+  free =
+    room.squares().filter(at => not plan.floor.is_solid(at.tile()) and not start.has(at.x, at.y))
+  not free.is_empty() and not free.any(a => free.any(b => b.y == a.y and b.x == a.x + 1))
+}
+
 test "a room's name isn't under a pillar, even if no two of its free squares are side by side" {
   (level, seed) = each((maker.Level.easy, u32(249)), (maker.Level.hard, u32(26)))
   puzzle = maker.make(level, seed)
+  expect puzzle.plan.rooms.any(room => is_squeezed(puzzle.plan, room))
+
   named = drawing.room_names(puzzle.plan, seed)
   paper = in_squares(only_picture(draw(puzzle, named, "")))
   for _, name in named {

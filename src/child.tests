@@ -63,8 +63,12 @@ pub data Board {
   too_near: Set<(Int, Int)>,  // Where the ladder's middle line can't go without touching a wall.
 }
 
+pub fn start_of(paper: Picture) -> Mark {
+  reading.only(reading.ladders(paper).filter(mark => mark.get("stroke-dasharray") != ""))
+}
+
 pub fn Board.new(paper: Picture) -> Board {
-  start = reading.only(reading.ladders(paper).filter(mark => mark.get("stroke-dasharray") != ""))
+  start = start_of(paper)
   radius = start.length("rx")
   var too_near = Set<(Int, Int)>()
   for wall in reading.walls(paper) {
@@ -117,4 +121,60 @@ pub fn Board.fewest_moves(self) -> Int? {
   }
 
   moves
+}
+
+// The square in this column and row.
+fn square_at(x: Int, y: Int) -> Patch {
+  Patch { left: 100 * x, top: 100 * y, right: 100 * x + 100, bottom: 100 * y + 100 }
+}
+
+// The squares that a patch covers, or partly covers.
+pub fn squares_under(patch: Patch) -> List<Patch> {
+  var squares = List<Patch>()
+  for y in patch.top / 100..patch.bottom.ceil_div(100) {
+    for x in patch.left / 100..patch.right.ceil_div(100) { squares.push(square_at(x, y)) }
+  }
+
+  squares
+}
+
+fn squares_beside(square: Patch) -> List<Patch> {
+  (x, y) = (square.left / 100, square.top / 100)
+  [square_at(x - 1, y), square_at(x + 1, y), square_at(x, y - 1), square_at(x, y + 1)]
+}
+
+// Whether a pencil can go from the middle of one square to the middle of the next.
+fn can_step(walls: [Patch], from: Patch, to: Patch) -> Bool {
+  line = Patch {
+    left: min(from.left, to.left),
+    top: min(from.top, to.top),
+    right: max(from.right, to.right),
+    bottom: max(from.bottom, to.bottom),
+  }.grown(-49)
+
+  not walls.any(wall => wall.overlaps(line))
+}
+
+// Every square of every shortest walk from this one to the mat.
+pub fn walked_squares(paper: Picture, from: Patch) -> Set<Patch> {
+  (walls, mat) = (reading.walls(paper), reading.mat(paper))
+
+  // For each square that's been reached, the squares of all the shortest walks to it.
+  var ways = Map.of_pairs([(from, Set.of([from]))]), latest: List<Patch> = [from]
+  while not ways.has(mat) {
+    expect not latest.is_empty()
+    var further = Map<Patch, Set<Patch>>()
+    for square in latest {
+      for next in squares_beside(square) {
+        if not ways.has(next) and can_step(walls, square, next) {
+          further.get_or_insert(next, Set.of([next])).add_all(ways[square])
+        }
+      }
+    }
+
+    latest = further.keys()
+    for square, way in further { ways[square] = way }
+  }
+
+  ways[mat]
 }

@@ -1,7 +1,7 @@
 import ./maker
 import ./reading {
-  Patch, around, expect_house, floor_of, hundredths, in_squares, ladder_patch, ladders, only, patch,
-  room_patch, walls, with_text,
+  Patch, around, distance, expect_house, floor_of, hundredths, in_squares, ladder_patch, ladders,
+  legend_for, only, patch, room_patch, walls,
 }
 import ./samples
 import ./sheet
@@ -101,8 +101,6 @@ fn ends_of(pose: Pose, length: Int) -> List<(Int, Int)> {
   [(box.left + 30, box.top + 30), (box.right - 30, box.bottom - 30)]
 }
 
-fn distance(a: Spot, b: Spot) -> F64 { (a.x - b.x).hypot(a.y - b.y) }
-
 // Checks that a picture has a sweep for each swing, and no others.
 fn expect_sweeps(picture: Picture, steps: [Step], length: Int, paper_walls: [Patch]) {
   swings = steps.filter(step => step.from.axis != step.to.axis)
@@ -158,13 +156,6 @@ fn trails(picture: Picture) -> List<(Text, List<(Int, Int)>)> {
 
 fn middles(steps: [Step], length: Int) -> List<(Int, Int)> {
   positions_of(steps).map(pose => middle_of(pose, length))
-}
-
-// The sample that the legend has to the left of these words.
-fn legend_for(page: Picture, words: Str) -> Mark {
-  label = with_text(page, words).middle()
-  samples = page.marks.filter(mark => mark.tag != "text" and mark.middle().x < label.x)
-  samples.min_by(mark => distance(mark.middle(), label)) else panic("there's no legend")
 }
 
 test "the trails and the tinted rooms are what the legend says they are" {

@@ -1,7 +1,7 @@
 // These tests run the real main on a simulated machine.
 import server/scenarios { read_file, run_command }
 import ./child { Board, ends_of, place_of }
-import ./reading { in_squares, ladders }
+import ./reading { around, in_squares, ladders }
 import ./samples
 import ./svg { Picture }
 
@@ -74,5 +74,23 @@ test "a child with just the saved pages can follow the key, and finds no shorter
     }
 
     expect board.is_out(ladder) and moves == fewest
+  })
+}
+
+test "on the saved pages, each side room is off every shortest walk from any square of START"
+    with scenarios {
+  set_time_limit(120s)
+  (level, seed) = each(samples.for_side_rooms)
+  with_tool(() => {
+    expect run_command("--level {level.name} --seed {seed}").exit_code == 0
+    paper = in_squares(saved_page("ladder-{level.name}-{seed}-plan.svg")[0])
+    side_rooms = reading.side_rooms(saved_page("ladder-{level.name}-{seed}-key.svg"))
+    start = child.squares_under(around(child.start_of(paper)))
+    expect side_rooms.size >= level.side_rooms and start.size == level.length
+
+    for from in start {
+      walked = child.walked_squares(paper, from)
+      expect not side_rooms.any(room => walked.any(square => room.holds(square)))
+    }
   })
 }

@@ -13,7 +13,7 @@ pub data Plan {
   mat: Square,  // The ladder is out once either end is here.
 }
 
-// A walker sets out from the ladder's left or top end.
+// The walk that the key shows begins at the ladder's left or top end.
 pub fn Plan.walk_start(self) -> Pose { standing(@start.x, @start.y) }
 pub fn Plan.walk_end(self) -> Pose { standing(@mat.x, @mat.y) }
 
@@ -58,15 +58,13 @@ pub type Puzzle {
   }
 
   // The same goes for the walk.
-  claim is_walk(@plan, @walk)
-  claim every other: List<Step> {
-    if is_walk(@plan, other) { @walk.size <= other.size }
-  }
+  claim is_shortest_walk(@plan, @plan.walk_start(), @walk)
 
-  // Every way out turns in each side room, and no shortest walk sets foot in one.
+  // Every way out turns in each side room. No shortest walk sets foot in one, whichever square of
+  // the start it's from.
   claim @side_rooms.size > 0
   claim every room in @side_rooms {
-    @plan.rooms.has(room) and is_needed(@plan, room) and is_avoided(@plan, room, @walk.size)
+    @plan.rooms.has(room) and is_needed(@plan, room) and is_avoided(@plan, room)
   }
 
 pub spec fn is_way_out(plan: Plan, route: [Step]) -> Bool {
@@ -80,8 +78,14 @@ pub spec fn leads_to_mat(plan: Plan, mover: Mover, route: [Step]) -> Bool {
     and finish.has_end_on(plan.length, plan.mat.x, plan.mat.y)
 }
 
-pub spec fn is_walk(plan: Plan, walk: [Step]) -> Bool {
-  is_route(plan.floor, walker, plan.walk_start(), walk, plan.walk_end())
+pub spec fn is_walk(plan: Plan, from: Pose, walk: [Step]) -> Bool {
+  is_route(plan.floor, walker, from, walk, plan.walk_end())
+}
+
+pub spec fn is_shortest_walk(plan: Plan, from: Pose, walk: [Step]) -> Bool {
+  is_walk(plan, from, walk) and every other: List<Step> {
+    if is_walk(plan, from, other) { walk.size <= other.size }
+  }
 }
 
 pub spec fn is_needed(plan: Plan, room: Room) -> Bool {
@@ -92,14 +96,27 @@ pub spec fn is_needed(plan: Plan, room: Room) -> Bool {
   }
 }
 
-pub spec fn is_avoided(plan: Plan, room: Room, steps: Int) -> Bool {
-  every walk: List<Step> {
-    if is_walk(plan, walk) and walk.size <= steps { stays_out(plan, walk, room) }
+pub spec fn is_avoided(plan: Plan, room: Room) -> Bool {
+  every from: Pose {
+    if stands_on_start(plan, from) { is_avoided_from(plan, from, room) }
   }
 }
 
-spec fn stays_out(plan: Plan, walk: [Step], room: Room) -> Bool {
-  every steps in 0..=walk.size { not is_in(pose_after(plan.walk_start(), walk, steps), room) }
+spec fn stands_on_start(plan: Plan, pose: Pose) -> Bool {
+  pose == standing(pose.x, pose.y) and match plan.start.axis {
+    :across => pose.y == plan.start.y and plan.start.x <= pose.x < plan.start.x + plan.length
+    :down => pose.x == plan.start.x and plan.start.y <= pose.y < plan.start.y + plan.length
+  }
+}
+
+spec fn is_avoided_from(plan: Plan, from: Pose, room: Room) -> Bool {
+  every walk: List<Step> {
+    if is_shortest_walk(plan, from, walk) { stays_out(from, walk, room) }
+  }
+}
+
+spec fn stays_out(from: Pose, walk: [Step], room: Room) -> Bool {
+  every steps in 0..=walk.size { not is_in(pose_after(from, walk, steps), room) }
 }
 
 spec fn is_in(pose: Pose, room: Room) -> Bool { room.has(pose.x, pose.y) }
@@ -148,20 +165,35 @@ pub fn Puzzle.of(take plan: Plan) -> Puzzle? {
   require plan.is_well_formed()
 
   key = try plan.route(none)
-  from_start = explore(plan.floor, walker, plan.walk_start())
-  from_exit = explore(plan.floor, walker, plan.walk_end())
-  walk = try from_start.route_to(plan.walk_end())
+  walk = try explore(plan.floor, walker, plan.walk_start()).route_to(plan.walk_end())
   var side_rooms = List<Room>()
   for room in plan.rooms {
-    if not is_walked(room, from_start, from_exit, walk.size) and plan.route(room) is none {
+    if plan.route(room) is none and not plan.is_on_a_walk(room) {
       proof needs_room(plan, room)
-      proof avoids_room(plan, room, from_start, from_exit, walk.size)
       side_rooms.push(room)
     }
   }
 
   if side_rooms.is_empty() { return none }
   Puzzle { plan, key, walk, side_rooms }
+}
+
+// Whether a shortest walk to the mat, from any square under the ladder's start, enters the room.
+fn Plan.is_on_a_walk(self, room: Room) -> Bool {
+  claim if not result { is_avoided(self, room) }
+
+  @start.area(@length).squares().any(at => @is_on_a_walk_from(standing(at.x, at.y), room))
+}
+
+fn Plan.is_on_a_walk_from(self, from: Pose, room: Room) -> Bool {
+  claim if not result { is_avoided_from(self, from, room) }
+
+  from_start = explore(@floor, walker, from)
+  from_exit = explore(@floor, walker, @walk_end())
+  walk = from_start.route_to(@walk_end()) else return false
+  if is_walked(room, from_start, from_exit, walk.size) { return true }
+  proof avoids_room(self, from, room, from_start, from_exit, walk.size)
+  false
 }
 
 // Whether any walk of `steps` steps from the start to the exit passes through the room.

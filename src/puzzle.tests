@@ -1,3 +1,4 @@
+import ./floor { wall_between }
 import ./samples { hall, study, study_plan }
 
 test "a plan is kept if the ladder has to turn in a side room" {
@@ -29,6 +30,30 @@ test "a room isn't a side room if just one of several shortest walks enters it" 
   // A walker can go around the middle pillar on either side, and one side is now in the room.
   plan = Plan { ..study_plan(), rooms: [Room { left: 3, top: 0, right: 7, bottom: 3 }] }
   expect plan.route(plan.rooms[0]) is none and Puzzle.of(plan) is none
+}
+
+// From the ladder's right end, a walker can pass the nearest pillar on either side.
+//
+//     +---------------+
+//     | . L L L . . . |
+//     | . O . O|. . . |
+//     | . . . . . . . |
+//     | . . . . . . . |
+//     | . . O . . . . |
+//     +------   ------+
+test "a room isn't a side room if a shortest walk from the right end of the start enters it" {
+  var floor = Floor(7, 5)
+  for (x, y) in [(1, 1), (3, 1), (2, 4)] { floor.set(Square { x, y }.tile(), true) }
+  floor.set(wall_between(Square { x: 3, y: 1 }, Square { x: 4, y: 1 }), true)
+  mat = Square { x: 3, y: 5 }
+  floor.open_exit(Square { x: 3, y: 4 }, mat)
+  room = Room { ..study, bottom: 5 }
+  start = Pose { x: 1, y: 0, axis: :across }
+  plan = Plan { floor, rooms: [Room { ..hall, bottom: 5 }, room], length: 3, start, mat }
+
+  expect plan.route(none) is not none and plan.route(room) is none
+  expect [1, 2, 3].map(x => plan.is_on_a_walk_from(standing(x, 0), room)) == [false, false, true]
+  expect Puzzle.of(plan) is none
 }
 
 test "a plan isn't well formed with a second gap in its walls, or with its mat or start astray" {

@@ -154,6 +154,21 @@ pub fn floor_of(picture: Picture, room: Room) -> Mark {
   only(picture.marks.filter(mark => mark.tag == "path" and around(mark) == room_patch(room)))
 }
 
+pub fn distance(a: Spot, b: Spot) -> F64 { (a.x - b.x).hypot(a.y - b.y) }
+
+// The sample that the legend has to the left of these words.
+pub fn legend_for(page: Picture, words: Str) -> Mark {
+  label = with_text(page, words).middle()
+  samples = page.marks.filter(mark => mark.tag != "text" and mark.middle().x < label.x)
+  samples.min_by(mark => distance(mark.middle(), label)) else panic("there's no legend")
+}
+
+// The rooms that a key's map tints as side rooms.
+pub fn side_rooms(key: [Picture]) -> List<Patch> {
+  tint = legend_for(key[0], "No shortest walk comes in here, but").get("fill")
+  in_squares(key[1]).marks.filter(mark => mark.get("fill") == tint).map(mark => around(mark))
+}
+
 // The rest says where things belong. Its sizes are from NOTES.md, and not from the code.
 
 pub fn room_patch(room: Room) -> Patch {

@@ -45,5 +45,9 @@ pub const printed: List<(Level, u32)> = [
 pub const many: List<(Level, u32)> = List.filled_by(60, n => (Level.easy, u32(5 + n)))
   + List.filled_by(30, n => (Level.medium, u32(4 + n)))
 
+// Puzzles whose side rooms are checked on the saved pages. The owner named the first six.
+pub const for_side_rooms: List<(Level, u32)> =
+  [(:easy, 1), (:easy, 1435), (:easy, 1763), (:medium, 7), (:medium, 64), (:hard, 3)] + many
+
 // The easy puzzle of this seed turns in two side rooms, close enough together for one panel.
 pub const close_turns: u32 = 41

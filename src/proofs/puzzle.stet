@@ -21,35 +21,37 @@ spec fn is_walk_from(reach: Reach, plan: Plan, start: Pose) -> Bool {
   reach.floor == plan.floor and reach.mover == walker and reach.start == start
 }
 
-proof fn avoids_room(plan: Plan, room: Room, from_start: Reach, from_exit: Reach, steps: Size) {
-  require is_walk_from(from_start, plan, plan.walk_start()),
-    is_walk_from(from_exit, plan, plan.walk_end())
+proof fn avoids_room(
+  plan: Plan,
+  from: Pose,
+  room: Room,
+  from_start: Reach,
+  from_exit: Reach,
+  steps: Size,
+) {
+  require is_walk_from(from_start, plan, from), is_walk_from(from_exit, plan, plan.walk_end())
   require is_too_far(room, from_start, from_exit, steps)
-  claim is_avoided(plan, room, steps)
-
-  prove every walk: List<Step> {
-    if is_walk(plan, walk) and walk.size <= steps { stays_out(plan, walk, room) }
+  claim every walk: List<Step> {
+    if is_walk(plan, from, walk) and walk.size <= steps { stays_out(from, walk, room) }
   } by {
-    prove every done in 0..=walk.size {
-      not is_in(pose_after(plan.walk_start(), walk, done), room)
-    } by {
+    prove every done in 0..=walk.size { not is_in(pose_after(from, walk, done), room) } by {
       search.keeps_up(from_start, walk, plan.walk_end(), done)
-      walks_back(plan, from_exit, walk, done)
+      walks_back(plan, from, from_exit, walk, done)
     }
   }
 }
 
 // A walk can be walked backward, so a search from the exit finds each square of it soon enough.
-proof fn walks_back(plan: Plan, from_exit: Reach, walk: [Step], done: Int) {
+proof fn walks_back(plan: Plan, from: Pose, from_exit: Reach, walk: [Step], done: Int) {
   require is_walk_from(from_exit, plan, plan.walk_end()),
-    is_walk(plan, walk),
+    is_walk(plan, from, walk),
     0 <= done <= walk.size
   decreases walk.size - done
-  claim from_exit.is_within(pose_after(plan.walk_start(), walk, done), walk.size - done)
-  claim pose_after(plan.walk_start(), walk, done).axis == :across
+  claim from_exit.is_within(pose_after(from, walk, done), walk.size - done)
+  claim pose_after(from, walk, done).axis == :across
 
   if done < walk.size {
-    walks_back(plan, from_exit, walk, done + 1)
+    walks_back(plan, from, from_exit, walk, done + 1)
     steps_back(plan.floor, walk[done])
   }
 }

@@ -178,3 +178,26 @@ pub fn walked_squares(paper: Picture, from: Patch) -> Set<Patch> {
 
   ways[mat]
 }
+
+// Whether there's ink all along the line between two squares. A pillar stops short of that line.
+fn is_wall_between(walls: [Patch], a: Patch, b: Patch) -> Bool {
+  (left, top) = (max(a.left, b.left), max(a.top, b.top))
+  every along in 0..=100 {
+    (x, y) = if a.top == b.top { (left, top + along) } else { (left + along, top) }
+    walls.any(wall => wall.holds(Patch { left: x, top: y, right: x, bottom: y }))
+  }
+}
+
+// For each room that's next to this one, how many squares' length of wall is between them.
+pub fn walls_around(paper: Picture, room: Patch) -> Map<Patch, Int> {
+  (walls, rooms) = (reading.walls(paper), reading.rooms(paper))
+  var lengths = Map<Patch, Int>()
+  for square in squares_under(room) {
+    for next in squares_beside(square) {
+      other = rooms.first_where(each => each != room and each.holds(next)) else continue
+      lengths.get_or_insert(other, 0) += if is_wall_between(walls, square, next) { 1 } else { 0 }
+    }
+  }
+
+  lengths
+}

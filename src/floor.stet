@@ -46,6 +46,19 @@ pub fn Room.joined(self, other: Room) -> Room {
   }
 }
 
+// The places for pieces of wall along the edge that two rooms share, in order.
+pub fn Room.border(self, other: Room) -> List<Tile> {
+  (left, right) = (max(@left, other.left), min(@right, other.right))
+  (top, bottom) = (max(@top, other.top), min(@bottom, other.bottom))
+  if left == right and top < bottom {
+    List.filled_by(bottom - top, at => Tile { x: 2 * left, y: 2 * (top + at) + 1 })
+  } else if top == bottom and left < right {
+    List.filled_by(right - left, at => Tile { x: 2 * (left + at) + 1, y: 2 * top })
+  } else {
+    []
+  }
+}
+
 pub fn Room.squares(self) -> List<Square> {
   var squares = List<Square>()
   for y in @top..@bottom {

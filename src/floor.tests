@@ -24,3 +24,13 @@ test "an exit is a gap between two posts" {
   expect not floor.is_solid(Tile { x: 6, y: 3 }) and not floor.is_solid(Tile { x: 7, y: 3 })
   expect floor.is_solid(Tile { x: 6, y: 2 }) and floor.is_solid(Tile { x: 6, y: 4 })
 }
+
+test "a border is the same from either side, and rooms that meet at a corner have none" {
+  room = Room { left: 2, top: 2, right: 5, bottom: 5 }
+  beside = Room { left: 5, top: 3, right: 7, bottom: 8 }
+  above = Room { left: 0, top: 0, right: 3, bottom: 2 }
+  expect room.border(beside) == [Tile { x: 10, y: 7 }, Tile { x: 10, y: 9 }]
+  expect room.border(above) == [Tile { x: 5, y: 4 }]
+  expect beside.border(room) == room.border(beside) and above.border(room) == room.border(above)
+  expect room.border(each(room, Room { ..above, right: 2 }, Room { ..beside, left: 6 })).is_empty()
+}

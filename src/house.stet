@@ -3,7 +3,7 @@
 // The doorways join the rooms as a tree. So a room that's off the way to the exit is a dead end,
 // and a ladder that goes in has to come back.
 import random { Rng }
-import ./floor { Extent, Floor, Room, Square, Tile, wall_between }
+import ./floor { Extent, Floor, Room, Square, Tile }
 import ./ladder { Length, Pose }
 import ./puzzle { Plan }
 
@@ -22,9 +22,12 @@ pub fn Wall.beyond(self, room: Room) -> Room? {
   if @rooms.0 == room { @rooms.1 } else if @rooms.1 == room { @rooms.0 } else { none }
 }
 
-// Whether a ladder could go through, turn in the room beyond, and come back sideways.
+// Whether a ladder could go through, turn in the room beyond, and come back sideways, with a piece
+// of the wall left standing.
 pub fn Wall.leads_to_a_turn(self, from: Room, length: Length) -> Bool {
-  @beyond(from) is some(room) and min(@pieces.size, min(room.width(), room.height())) >= length
+  @beyond(from) is some(room)
+    and @pieces.size > length
+    and min(room.width(), room.height()) >= length
 }
 
 pub data House {
@@ -71,19 +74,9 @@ fn divide(edit rng: Rng, area: Room, longest: Int) -> List<Room> {
 
 fn shared_walls(rooms: [Room]) -> List<Wall> {
   var walls = List<Wall>()
-  for a in rooms {
-    for b in rooms {
-      var pieces = List<Tile>()
-      if a.right == b.left {
-        for y in max(a.top, b.top)..min(a.bottom, b.bottom) {
-          pieces.push(wall_between(Square { x: a.right - 1, y }, Square { x: b.left, y }))
-        }
-      } else if a.bottom == b.top {
-        for x in max(a.left, b.left)..min(a.right, b.right) {
-          pieces.push(wall_between(Square { x, y: a.bottom - 1 }, Square { x, y: b.top }))
-        }
-      }
-
+  for at, a in rooms {
+    for b in rooms[at + 1..] {
+      pieces = a.border(b)
       if not pieces.is_empty() { walls.push(Wall { rooms: (a, b), pieces }) }
     }
   }

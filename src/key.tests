@@ -1,3 +1,4 @@
+import ./child
 import ./maker
 import ./reading {
   Patch, around, distance, expect_house, floor_of, hundredths, in_squares, ladder_patch, ladders,
@@ -227,7 +228,7 @@ test "a panel's heading has its first and last numbers, and every side room that
 test "two turns in side rooms that are next to each other both get a heading" {
   puzzle = maker.make(:easy, samples.close_turns)
   page = draw(puzzle, drawing.room_names(puzzle.plan, samples.close_turns), "")
-  expect reading.each_between(page, ">Turn in the ", "<") == ["Cat Room", "Bathroom"]
+  expect reading.each_between(page, ">Turn in the ", "<") == ["Aviary", "Cinema"]
 }
 
 test "the pictures fit on the page, clear of each other and of its words" {
@@ -256,7 +257,20 @@ test "a number is no wider than its disc, even with three digits" {
 
 test "the samples include a crowded key, and one with more than 99 moves" {
   set_time_limit(120s)
-  expect samples.printed.has((:hard, 3)) and samples.printed.has((:hard, 52))
-  expect stages.split(maker.make(:hard, 3)).size == 19
-  expect maker.make(:hard, 52).key.size == 105
+  expect samples.printed.has((:hard, 3156)) and samples.printed.has((:hard, 2043))
+  expect stages.split(maker.make(:hard, 3156)).size == 19
+  expect maker.make(:hard, 2043).key.size == 104
+}
+
+test "a room that the ladder has to turn in isn't tinted or named if it lacks a wall" {
+  Sample { puzzle, named, pictures, map, .. } = sample_of(:easy, 6)
+  rooms = puzzle.plan.rooms.filter(room => {
+    puzzle.plan.route(room) is none and not puzzle.walk.any(step => room.has(step.to.x, step.to.y))
+  })
+
+  [open] = rooms.filter(room => child.walls_around(map, room_patch(room)).values().has(0))
+    else panic("the sample should have one such room")
+  expect reading.side_rooms(pictures)
+    == rooms.filter(room => room != open).map(room => room_patch(room))
+  expect not pictures[0].marks.any(mark => mark.text.contains("the {named[open]}"))
 }

@@ -77,7 +77,7 @@ test "a child with just the saved pages can follow the key, and finds no shorter
   })
 }
 
-test "on the saved pages, each side room is off every shortest walk from any square of START"
+test "on the saved pages, each side room has its walls, and is off every shortest walk from START"
     with scenarios {
   set_time_limit(120s)
   (level, seed) = each(samples.for_side_rooms)
@@ -87,6 +87,12 @@ test "on the saved pages, each side room is off every shortest walk from any squ
     side_rooms = reading.side_rooms(saved_page("ladder-{level.name}-{seed}-key.svg"))
     start = child.squares_under(around(child.start_of(paper)))
     expect side_rooms.size >= level.side_rooms and start.size == level.length
+
+    for room in side_rooms {
+      lengths = child.walls_around(paper, room).values()
+      expect reading.rooms(paper).has(room) and lengths.size >= 2
+      expect lengths.all(length => length >= 1)
+    }
 
     for from in start {
       walked = child.walked_squares(paper, from)

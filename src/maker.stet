@@ -58,10 +58,12 @@ fn furnish(edit rng: Rng, house: House, side_rooms: Int) -> Plan? {
 
   if forced < side_rooms { return none }
 
-  // Some useless rooms get wide doorways too, so that a wide one doesn't give the answer away.
+  // A side room needs a piece of wall beside each of its doorways. Useless rooms get one too, and
+  // some get wide doorways, so that neither gives the answer away.
   for wall in house.doorways {
     if is_off_the_way(house, wall) {
-      narrow(edit rng, wall, if rng.chance(0.5) { plan.length } else { 2 }, edit plan)
+      width = if rng.chance(0.5) { plan.length } else { 2 }
+      narrow(edit rng, wall, min(width, wall.pieces.size - 1), edit plan)
     }
   }
 

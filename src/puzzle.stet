@@ -1,5 +1,5 @@
 // The rule for which plans are kept. Only this module can make a Puzzle.
-import ./floor { Coordinate, Floor, Room, Square, Tile }
+import ./floor { Coordinate, Floor, Room, Square, Tile, wall_between }
 import ./ladder { Length, Move, Pose, poses_ending_on, touches }
 import ./search { Mover, Reach, Step, explore, is_route, pose_after, walker }
 
@@ -46,7 +46,7 @@ pub type Puzzle {
   pub readonly plan: Plan,
   pub readonly key: List<Step>,
   pub readonly walk: List<Step>,
-  // The rooms that the ladder has to turn in, and that no shortest walk enters.
+  // The rooms that the ladder has to turn in, that no shortest walk enters, and that have walls.
   pub readonly side_rooms: List<Room>,
 }
   claim @plan.is_well_formed()
@@ -66,6 +66,9 @@ pub type Puzzle {
   claim every room in @side_rooms {
     @plan.rooms.has(room) and is_needed(@plan, room) and is_avoided(@plan, room)
   }
+
+  // Some wall stands between each side room and each room that it opens onto.
+  claim every room in @side_rooms { is_walled(@plan, room) }
 
 pub spec fn is_way_out(plan: Plan, route: [Step]) -> Bool {
   leads_to_mat(plan, Mover { length: plan.length }, route)
@@ -121,6 +124,38 @@ spec fn stays_out(from: Pose, walk: [Step], room: Room) -> Bool {
 
 spec fn is_in(pose: Pose, room: Room) -> Bool { room.has(pose.x, pose.y) }
 
+pub spec fn is_walled(plan: Plan, room: Room) -> Bool {
+  every other in plan.rooms {
+    if opens_onto(plan.floor, room, other) { has_wall_between(plan.floor, room, other) }
+  }
+}
+
+spec fn opens_onto(floor: Floor, room: Room, other: Room) -> Bool {
+  any a: Square {
+    any b: Square {
+      is_crossing(room, a, other, b) and not floor.is_solid(wall_between(a, b))
+    }
+  }
+}
+
+// This is a whole square's length of wall, so a pillar or a post doesn't count.
+spec fn has_wall_between(floor: Floor, room: Room, other: Room) -> Bool {
+  any a: Square {
+    any b: Square {
+      is_crossing(room, a, other, b) and floor.is_solid(wall_between(a, b))
+    }
+  }
+}
+
+// Whether it's one step from a to b, out of the room and into the other.
+spec fn is_crossing(room: Room, a: Square, other: Room, b: Square) -> Bool {
+  (a.x - b.x).abs() + (a.y - b.y).abs() == 1
+    and room.has(a.x, a.y)
+    and not room.has(b.x, b.y)
+    and other.has(b.x, b.y)
+    and not other.has(a.x, a.y)
+}
+
 // Whether the paper ladder can make this move without touching the house's walls and pillars.
 pub spec fn fits_on_paper(plan: Plan, from: Pose, move: Move) -> Bool {
   every tile: Tile {
@@ -168,7 +203,7 @@ pub fn Puzzle.of(take plan: Plan) -> Puzzle? {
   walk = try explore(plan.floor, walker, plan.walk_start()).route_to(plan.walk_end())
   var side_rooms = List<Room>()
   for room in plan.rooms {
-    if plan.route(room) is none and not plan.is_on_a_walk(room) {
+    if plan.has_walls(room) and plan.route(room) is none and not plan.is_on_a_walk(room) {
       proof needs_room(plan, room)
       side_rooms.push(room)
     }
@@ -176,6 +211,16 @@ pub fn Puzzle.of(take plan: Plan) -> Puzzle? {
 
   if side_rooms.is_empty() { return none }
   Puzzle { plan, key, walk, side_rooms }
+}
+
+// Whether some wall stands between the room and each room that's next to it.
+fn Plan.has_walls(self, room: Room) -> Bool {
+  claim if result { is_walled(self, room) }
+
+  @rooms.all(other => {
+    border = room.border(other)
+    border.is_empty() or border.any(piece => @floor.is_solid(piece))
+  })
 }
 
 // Whether a shortest walk to the mat, from any square under the ladder's start, enters the room.

@@ -1,5 +1,5 @@
 import ./floor { wall_between }
-import ./samples { hall, study, study_plan }
+import ./samples { hall, study, study_plan, study_wall }
 
 test "a plan is kept if the ladder has to turn in a side room" {
   puzzle = Puzzle.of(study_plan()) else panic("the plan wasn't kept")
@@ -54,6 +54,24 @@ test "a room isn't a side room if a shortest walk from the right end of the star
   expect plan.route(none) is not none and plan.route(room) is none
   expect [1, 2, 3].map(x => plan.is_on_a_walk_from(standing(x, 0), room)) == [false, false, true]
   expect Puzzle.of(plan) is none
+}
+
+test "a room isn't a side room if only a pillar stands between it and the next" {
+  var plan = study_plan()
+  plan.floor.set(study_wall, false)
+  expect plan.route(none) is not none and plan.route(study) is none
+  expect not plan.is_on_a_walk(study) and Puzzle.of(plan) is none
+}
+
+test "a side room needs a wall for each room that it opens onto, even by one square" {
+  // The hall is now two rooms, and the wall is all in the upper one.
+  top = each(1, 3)
+  rooms: List<Room> = [Room { ..hall, bottom: top }, Room { ..hall, top }, study]
+  var plan = Plan { ..study_plan(), rooms }
+  expect Puzzle.of(plan) is none
+
+  plan.floor.set(wall_between(Square { x: 3, y: 3 }, Square { x: 4, y: 3 }), true)
+  expect plan.has_walls(study)
 }
 
 test "a plan isn't well formed with a second gap in its walls, or with its mat or start astray" {

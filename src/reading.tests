@@ -150,6 +150,12 @@ pub fn ladders(picture: Picture) -> List<Mark> {
   )
 }
 
+// The rooms' floors, which are painted before the grid.
+pub fn rooms(picture: Picture) -> List<Patch> {
+  under = picture.marks[..picture.marks.find(grid(picture)) else panic("there's a grid")]
+  under.filter(mark => mark.tag == "path").map(mark => around(mark))
+}
+
 pub fn floor_of(picture: Picture, room: Room) -> Mark {
   only(picture.marks.filter(mark => mark.tag == "path" and around(mark) == room_patch(room)))
 }

@@ -1,16 +1,17 @@
-import ./floor { Floor, Room, Square }
+import ./floor { Floor, Room, Square, wall_between }
 import ./ladder { Pose }
 import ./maker { Level }
 import ./puzzle { Plan }
 
 pub const hall = Room { left: 0, top: 0, right: 4, bottom: 4 }
 pub const study = Room { left: 4, top: 0, right: 7, bottom: 4 }
+pub const study_wall = wall_between(Square { x: 3, y: 0 }, Square { x: 4, y: 0 })
 
 // The ladder lies across, and the exit faces down. The pillars leave no room to turn in the hall,
 // so the ladder has to go past the exit, turn in the study, and come back.
 //
 //     +---------------+
-//     | L L L O . . . |
+//     | L L L O|. . . |
 //     | . . . . . . . |
 //     | . . O . . . . |
 //     | . . . . . O . |
@@ -21,12 +22,13 @@ pub fn study_plan() -> Plan {
     floor.set(pillar.tile(), true)
   }
 
+  floor.set(study_wall, true)
   mat = Square { x: 3, y: 4 }
   floor.open_exit(Square { x: 3, y: 3 }, mat)
   Plan { floor, rooms: [hall, study], length: 3, start: Pose { x: 0, y: 0, axis: :across }, mat }
 }
 
-// Puzzles to read back from their pages. Hard seed 3 has 19 panels, and hard seed 52 has 105 moves.
+// Puzzles to read back from their pages. Hard seed 3156 has 19 panels, and 2043 has 104 moves.
 pub const printed: List<(Level, u32)> = [
   (:easy, 0),
   (:easy, 1),
@@ -37,8 +39,8 @@ pub const printed: List<(Level, u32)> = [
   (:medium, 1),
   (:medium, 2),
   (:medium, 3),
-  (:hard, 3),
-  (:hard, 52),
+  (:hard, 3156),
+  (:hard, 2043),
 ]
 
 // More puzzles, for what only comes up in some. They're the ones that are quick to make.
@@ -50,4 +52,4 @@ pub const for_side_rooms: List<(Level, u32)> =
   [(:easy, 1), (:easy, 1435), (:easy, 1763), (:medium, 7), (:medium, 64), (:hard, 3)] + many
 
 // The easy puzzle of this seed turns in two side rooms, close enough together for one panel.
-pub const close_turns: u32 = 41
+pub const close_turns: u32 = 343

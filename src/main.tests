@@ -43,6 +43,29 @@ test "a wrong option exits with 2, and a folder that can't be made with 1" with 
   })
 }
 
+test "a run that fails prints nothing, and its error names what's wrong" with scenarios {
+  (options, exit_code, named) = each(
+    ("--level expert --seed 1", 2, "level"),
+    ("--level easy --seed 4294967296", 2, "seed"),
+    ("--level easy --seed 1 --out taken", 1, "taken"),
+    ("--level easy --seed 1435", 1, "ladder-easy-1435-plan.svg"),
+    ("--level medium --seed 64 --out class", 1, "ladder-medium-64-plan.svg"),
+  )
+  scenarios.run(
+    main,
+    autostart: false,
+    files: [
+      ("taken", "a file\n"),
+      ("ladder-easy-1435-plan.svg/note", "a folder has the page's name\n"),
+      ("class/ladder-medium-64-plan.svg/note", "a folder has the page's name\n"),
+    ],
+    () => {
+      ran = run_command(options)
+      expect ran.exit_code == exit_code and ran.stdout == "" and ran.stderr.contains(named)
+    },
+  )
+}
+
 fn saved_page(name: Str) -> List<Picture> {
   svg.read(read_file("./{name}") else panic("it wasn't saved"))
 }

@@ -217,10 +217,16 @@ pub fn Puzzle.of(take plan: Plan) -> Puzzle? {
 fn Plan.has_walls(self, room: Room) -> Bool {
   claim if result { is_walled(self, room) }
 
-  @rooms.all(other => {
-    border = room.border(other)
-    border.is_empty() or border.any(piece => @floor.is_solid(piece))
-  })
+  @rooms.all(other => is_divided(@floor, room, other))
+}
+
+fn is_divided(floor: Floor, room: Room, other: Room) -> Bool {
+  claim if result and opens_onto(floor, room, other) { has_wall_between(floor, room, other) }
+
+  border = room.border(other)
+  piece = border.first_where(tile => floor.is_solid(tile)) else return border.is_empty()
+  proof stands_between(floor, room, other, piece)
+  true
 }
 
 // Whether a shortest walk to the mat, from any square under the ladder's start, enters the room.

@@ -8,6 +8,19 @@ proof fn needs_room(plan: Plan, room: Room) {
   claim is_needed(plan, room)
 }
 
+// A piece of wall on a border has a square of each room beside it.
+proof fn stands_between(floor: Floor, room: Room, other: Room, piece: Tile) {
+  require room.border(other).has(piece), floor.is_solid(piece)
+  claim if opens_onto(floor, room, other) { has_wall_between(floor, room, other) }
+
+  if opens_onto(floor, room, other) {
+    before = Square { x: (piece.x - 1) / 2, y: (piece.y - 1) / 2 }
+    after = Square { x: piece.x / 2, y: piece.y / 2 }
+    prove wall_between(before, after) == piece and wall_between(after, before) == piece
+    prove is_crossing(room, before, other, after) or is_crossing(room, after, other, before)
+  }
+}
+
 // Going by way of any square of the room takes more than `steps` steps.
 spec fn is_too_far(room: Room, from_start: Reach, from_exit: Reach, steps: Size) -> Bool {
   every pose: Pose {

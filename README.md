@@ -23,7 +23,9 @@ It exits with 2 for a wrong option, and with 1 if it can't save. Pages of the sa
 - The moves are a slide of one square and a quarter turn about either end, and no others. (`moves_are_slides_and_turns` in src/ladder.stet)
 - In an allowed move, no point of the ladder touches a wall or a pillar, even partway through a swing. A move is refused only if some point would. This counts the ladder's width and the walls' thickness. (`never_touches` and `has_room_just_if_it_fits`, in the same file)
 - The key takes the ladder from the start until one end is on the mat, without touching the house. No other way of doing that has fewer moves, whichever end gets there and however the ladder then lies. (`key_can_be_followed` and `key_cannot_be_beaten` in src/puzzle.stet)
-- Every puzzle has a side room, and no shortest walk from the ladder's left end enters one, however many tie. Every way out has a swing whose middle is inside each side room. (`key_cannot_be_beaten`, the claims on `Puzzle`, and `turns_in` and `turning_enters` in src/search.stet)
+- Every puzzle has a side room, and every way out has a swing whose middle is inside each one. (`key_cannot_be_beaten`, the claims on `Puzzle`, and `turns_in` and `turning_enters` in src/search.stet)
+- Whichever square of START a walker sets out from, no shortest walk from there to the mat enters a side room, however many tie. The key's own walk is a shortest one from the left end. (`is_avoided` and `is_shortest_walk`, in the claims on `Puzzle`)
+- A side room has at least one square's length of wall between it and each room that it opens onto. A pillar doesn't count. (`is_walled`, in the claims on `Puzzle`)
 
 The proofs stop at the puzzle in memory, and say nothing of the pages. They take the sizes of the ladder, walls and pillars, and where each room is, from the code. They also take as given that a slide covers a rectangle and a swing a quarter disc, each grown by half the ladder's width.
 
@@ -32,8 +34,9 @@ The proofs stop at the puzzle in memory, and say nothing of the pages. They take
 - A puzzle has its level's least moves and side rooms. The maker tries houses until one does.
 
 ## What's only tested
-- The pages show the puzzle that was searched. Tests work out where each shape of the SVG lands, and measure the walls, mat, start, cut-outs, ladders, numbers, sweeps, trails and tints. They also read the counts and the headings. They do this for 11 puzzles, including hard seed 3, which has 19 panels, and hard seed 52, which has 105 moves, and read the headings of 90 more. They don't render a page, and apart from the numbered positions and the rooms' names, they check where text is anchored and not how wide it is.
+- The pages show the puzzle that was searched. Tests work out where each shape of the SVG lands, and measure the walls, mat, start, cut-outs, ladders, numbers, sweeps, trails and tints. They also read the counts and the headings. They do this for 11 puzzles, including hard seed 3156, which has 19 panels, and hard seed 2043, which has 104 moves, and read the headings of 90 more. They don't render a page, and apart from the numbered positions and the rooms' names, they check where text is anchored and not how wide it is.
 - For the same puzzles, a solver that's given only the saved pages can follow the key, and finds no shorter way.
+- The two rules about side rooms hold on paper too. For 96 puzzles, a test finds the rooms that the saved key tints, measures their walls on the child's page, and walks that page from each square of START.
 - No wall, pillar or START covers a room's name, by the letter widths of DejaVu Sans.
 - The sizes are those in NOTES.md, and no move is a close call. This is compared with a ladder that's moved a little at a time, past one wall or pillar in each nearby place.
 - With a side room full of pillars, the ladder is stuck, and the walk takes as many steps as before.
@@ -50,4 +53,4 @@ The proofs stop at the puzzle in memory, and say nothing of the pages. They take
 | house, maker | Rooms and doorways, and then the walls and pillars that force the turns |
 | drawing, sheet, stages, key | The two pages |
 | proofs/ | Lemmas |
-| svg.tests, reading.tests, child.tests | For tests: where a page's shapes land, what they should measure, and a solver that sees only the page |
+| svg.tests, reading.tests, child.tests | For tests: where a page's shapes land, what they should measure, and a solver and a walker that see only the page |

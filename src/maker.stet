@@ -21,7 +21,7 @@ const tries = 12
 const most_pillars_at_a_corner = 4
 
 // The same level and seed always give the same puzzle. Most houses are dropped at once, and a hard
-// puzzle takes about a thousand of them.
+// puzzle takes a few thousand of them.
 pub fn make(level: Level, seed: u32) -> Puzzle {
   claim result.side_rooms.size >= level.side_rooms and result.key.size >= level.moves
 

@@ -14,6 +14,9 @@
 5. Wherever on START a walker sets out, no shortest walk from that square to the mat enters a side room.
 6. A side room has at least one square's length of wall between it and each room that it opens onto. A pillar isn't wall.
 7. The paper tells the truth: the walls, the cut-out ladder and the key are the ones that were searched, at one scale.
+8. A hint never misleads. The ladder can reach each stop from START in the moves stated and no fewer, and get out from there in the moves stated and no fewer. The two add up to the key's count.
+9. In a book, every hint and key shows its own puzzle's house, and every page number leads to the right page.
+10. Every rule of a single puzzle holds for each puzzle in a book, as printed.
 
 ## Other rules
 - A room that fails rule 5 or 6 isn't a side room, even if the ladder has to turn in it. It doesn't count toward the level's least number, and the key doesn't tint it or name it as one.
@@ -26,3 +29,10 @@
 - The ladder is 0.6 of a square wide, with round ends, and swings about the center of the square under one end. Walls are 0.2 of a square thick, and a pillar's base is 0.9 of a square wide.
 - Each panel of the key turns in at most one side room, which its heading names.
 - No wall, pillar or START covers a room's name. It's smaller if it has only one square's width, and left out if the room has no free square.
+- A book's counts are written in digits alone, with no sign or space. Its file's name drops any leading zeros.
+- `--level` beside `--book` is refused with an error that names `--book`, even if there's no such level.
+- A book is saved before any line is printed. If it can't be, the error names its file, even when it's the folder that couldn't be made.
+- A browser prints one sheet for each page of a book, on A4 or US Letter, with none blank or cut off. Every page shows its number, from 1, and every page of a key names its puzzle.
+- First hints, and a book's positions under 100, print at 9 points or more. Longer numbers are smaller, and stay clear of their discs' rims.
+- A second hint shows the house as the plan does, with START, and no trail or move but its stops.
+- A stop's letter is on the middle of its ladder. Where stops are close, it moves along that ladder until it's clear of the other ladders and letters.

@@ -1,4 +1,6 @@
 // These tests run the real main on a simulated machine.
+import codec
+import sha256
 import server/scenarios { read_file, run_command }
 import ./child { Board, ends_of, place_of }
 import ./reading { around, in_squares, ladders }
@@ -21,6 +23,23 @@ test "it saves the pages in a new folder, and the same ones for the same seed" w
       expect page.contains(`width="190mm" height="254mm" viewBox="0 0 760 1016"`)
       expect page.contains("The Key") == name.contains("key")
     }
+  })
+}
+
+// These are hashes of the plan followed by the key, from before there were books.
+test "a single puzzle's output and pages stay the same, byte for byte" with scenarios {
+  set_time_limit(120s)
+  (options, stem, moves, hash) = each(
+    ("-l easy -s 7", "easy-7", 28, "50ab9cfa06a4fd7a44e60f734346ba7d"),
+    ("-l easy -s 343", "easy-343", 23, "46d122fde5f3bbbe66012cd8b7f5f68d"),
+    ("-s 0", "medium-0", 43, "e66a704732b80854da8cf230dee1cee2"),
+    ("-l hard -s 2043", "hard-2043", 104, "d2db6d717b67b8037b6120ec4c5423c9"),
+  )
+  with_tool(() => {
+    names = ["ladder-{stem}-plan.svg", "ladder-{stem}-key.svg"]
+    expect run_command(options).stdout == "Saved {names[0]} and {names[1]} ({moves} moves).\n"
+    pages = names.map(name => read_file("./{name}") else panic("it wasn't saved"))
+    expect codec.hex(sha256.sha256(pages.join(""))).starts_with(hash)
   })
 }
 

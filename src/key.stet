@@ -6,6 +6,7 @@ import ./ladder { Length, Pose }
 import ./puzzle { Puzzle }
 import ./search { Step }
 import ./stages { Stage }
+import ./stops
 
 const ladder_color = "#b86e00"
 const walker_color = "#1668c7"
@@ -64,16 +65,12 @@ fn sweeps(steps: [Step], length: Length) -> List<Html> {
 fn summary(puzzle: Puzzle, named: Map<Room, Text>) -> Html {
   swings = puzzle.key.count(step => step.move.is_swing)
   sample = drawing.sweep(drawing.Point { x: 0, y: 0 }, 3, :swing_down_right, :across)
-  turns = puzzle.side_rooms.map(room => {
-    at = puzzle.key.find_where(step => step.turns_in(puzzle.plan.length, room))
-      else panic("the key turns in every side room")
-    (at + 1, named[room])
-  })
-
+  turns = stops.of(puzzle)
   line_height = min(17, 120 / turns.size)
   var rooms = List<Html>()
-  for line, (move, name) in turns.sorted() {
-    rooms.push("<text x='446' y='{270 + line * line_height}'>the {name}, at move {move}</text>")
+  for line, stop in turns {
+    y = 270 + line * line_height
+    rooms.push("<text x='446' y='{y}'>the {named[stop.room]}, at move {stop.from_start}</text>")
   }
 
   """

@@ -1,7 +1,7 @@
 import cli
 import io
-import ./drawing
 import ./key
+import ./lineup { Entry }
 import ./maker { Level }
 import ./sheet
 
@@ -24,9 +24,8 @@ fn run(options: Options) {
   io.make_folders(folder)
 
   seed = options.seed else u32(Random.below(random_seeds))
-  puzzle = maker.make(options.level, seed)
-  named = drawing.room_names(puzzle.plan, seed)
-  caption = "level {options.level.name}, seed {seed}"
+  entry = Entry(options.level, seed)
+  (puzzle, named, caption) = (entry.puzzle, entry.named, entry.caption())
   stem = "ladder-{options.level.name}-{seed}"
   io.save("{folder}/{stem}-plan.svg", sheet.draw(puzzle, named, caption))
   io.save("{folder}/{stem}-key.svg", key.draw(puzzle, named, caption))

@@ -14,8 +14,11 @@ pub const ink = "#33303d"
 const wood = "#f6b73c"
 const swept = "#ff6f59"
 
-pub fn page(title: Str, content: Html) -> Text {
-  svg: Html = """
+// A page as a file of its own.
+pub fn page(title: Str, content: Html) -> Text { page_element(title, content).xml() }
+
+pub fn page_element(title: Str, content: Html) -> Html {
+  """
     <svg xmlns="http://www.w3.org/2000/svg" width="190mm" height="254mm" viewBox="0 0 {page_width} {page_height}" font-family="Verdana, 'DejaVu Sans', sans-serif" fill="{ink}">
     <title>{title}</title>
     <rect width="{page_width}" height="{page_height}" fill="white"/>
@@ -23,7 +26,6 @@ pub fn page(title: Str, content: Html) -> Text {
     </svg>
 
     """
-  svg.xml()
 }
 
 pub data Point { x: Int, y: Int }

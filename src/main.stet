@@ -1,39 +1,72 @@
 import cli
 import io
+import ./book { Book }
 import ./key
-import ./lineup { Entry }
+import ./lineup { Counts, Entry }
 import ./maker { Level }
 import ./sheet
 
 // Makes a maze for a paper ladder, and saves it and its key as SVG pages to print.
+// With --book, it saves one HTML file of many mazes, with hints and keys at the back.
 data Options {
-  level: Level = :medium,  // how large a house, and how many side rooms
-  seed: u32?,              // which puzzle to make; a random one if it's left out
-  out: cli.File?,          // the folder to save in; this one if it's left out
+  level: Level?,   // how large a house, and how many side rooms; medium if it's left out
+  book: Counts?,   // how many easy, medium and hard puzzles, as in 3,2,1; 1 to 30 in all
+  seed: u32?,      // which puzzle to make, or a book's first; a random one if it's left out
+  out: cli.File?,  // the folder to save in; this one if it's left out
 }
 
 Options is cli.Cli {
-  level as "-l --level", seed as "-s --seed", out as "-o --out FOLDER"
+  level as "-l --level", book as "--book E,M,H", seed as "-s --seed", out as "-o --out FOLDER"
+}
+
+// A book has its own levels. So any --level beside it gets that answer, even a misspelled one.
+fn read_options() -> Options {
+  clash = cli.invalid("ladder", "--level can't be used with --book")
+  options = cli.read<Options>("ladder") catch e {
+    has_book = Env.args().any(word => word == "--book" or word.starts_with("--book="))
+    fail if has_book and "{e.name}" is "-l" | "--level" { clash } else { e }
+  }
+
+  if options.book is not none and options.level is not none { fail clash }
+  options
 }
 
 // Any seed will do, but one that's picked for the user should be easy to copy from the page.
 const random_seeds = 1_000_000
 
-fn run(options: Options) {
-  folder: Path = options.out?.path() else "."
+fn save_puzzle(folder: Path, level: Level, seed: u32) {
   io.make_folders(folder)
 
-  seed = options.seed else u32(Random.below(random_seeds))
-  entry = Entry(options.level, seed)
+  entry = Entry(level, seed)
   (puzzle, named, caption) = (entry.puzzle, entry.named, entry.caption())
-  stem = "ladder-{options.level.name}-{seed}"
+  stem = "ladder-{level.name}-{seed}"
   io.save("{folder}/{stem}-plan.svg", sheet.draw(puzzle, named, caption))
   io.save("{folder}/{stem}-key.svg", key.draw(puzzle, named, caption))
   Console.print("Saved {stem}-plan.svg and {stem}-key.svg ({puzzle.key.size} moves).")
 }
 
+fn save_book(folder: Path, name: Str, counts: Counts, seed: u32) {
+  io.make_folders(folder)
+
+  book = Book(lineup.choose(counts, seed))
+  io.save("{folder}/{name}", book.draw())
+  Console.print("Saved {name} ({book.page_count()} pages).")
+}
+
 fn main() -> u8 {
-  options = cli.read<Options>("ladder") catch e { return cli.report(e) }
-  run(options) catch e { return io.report(1, "ladder: {e}") }
+  options = read_options() catch e { return cli.report(e) }
+  folder: Path = options.out?.path() else "."
+  seed = options.seed else u32(Random.below(random_seeds))
+  if options.book is some(counts) {
+    name = "ladder-book-{counts.easy}-{counts.medium}-{counts.hard}-seed-{seed}.html"
+    save_book(folder, name, counts, seed) catch e {
+      return io.report(1, "ladder: can't save {name}: {e}")
+    }
+  } else {
+    save_puzzle(folder, options.level else :medium, seed) catch e {
+      return io.report(1, "ladder: {e}")
+    }
+  }
+
   0
 }

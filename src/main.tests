@@ -1,7 +1,7 @@
 // These tests run the real main on a simulated machine.
 import codec
 import sha256
-import server/scenarios { read_file, run_command }
+import server/scenarios { main_host, read_file, run_command, write_file }
 import ./child { Board, ends_of, place_of }
 import ./reading { around, in_squares, ladders }
 import ./samples
@@ -140,5 +140,60 @@ test "on the saved pages, each side room has its walls, and is off every shortes
       walked = child.walked_squares(paper, from)
       expect not side_rooms.any(room => walked.any(square => room.holds(square)))
     }
+  })
+}
+
+fn file_names() -> Set<Text> { main_host().edit_disk(disk => Set.of(disk.files.keys())) }
+
+test "a book is one file, which replaces an old one" with scenarios {
+  with_tool(() => {
+    name = "class/ladder-book-2-0-0-seed-7.html"
+    write_file(name, "an old book\n")
+    before = file_names()
+    expect run_command("--book 2,0,0 --seed 7 --out class").exit_code == 0
+    expect read_file(name)?.starts_with("<!doctype html>") == true
+    expect file_names() == before
+  })
+}
+
+test "a seed that's picked at random makes the same book again" with scenarios {
+  with_tool(() => {
+    ran = run_command("--book 2,0,0")
+    [seed] = reading.each_between(ran.stdout, "-seed-", ".html") else panic("no file was named")
+    expect run_command("--book 2,0,0 --seed {seed}") == ran
+  })
+}
+
+test "wrong counts, or any level beside them, exit with 2, name --book and make nothing"
+    with scenarios {
+  options = each(
+    "--book 0,0,0",
+    "--book 20,10,1",
+    "--book -1,2,3",
+    "--book 3,2",
+    "--book=",
+    "--book",
+    "--book 1,1,0 --level medium",
+    "-l easy --book=1,0,0",
+    "--level expert --book 1,0,0",
+    "--book=1,0,0 -lexpert",
+    "--book 1,0,0 --level",
+    "--level --book 1,0,0",
+  )
+  with_tool(() => {
+    before = file_names()
+    ran = run_command("--seed 1 --out class {options}")
+    expect ran.exit_code == 2 and ran.stdout == "" and ran.stderr.contains("--book")
+    expect file_names() == before and not main_host().edit_disk(disk => disk.is_folder("class"))
+  })
+}
+
+test "a book that can't be saved exits with 1, names its file and prints nothing" with scenarios {
+  out = each("", "--out taken")
+  with_tool(() => {
+    write_file("ladder-book-2-0-0-seed-7.html/note", "a folder has the book's name\n")
+    ran = run_command("--book 2,0,0 --seed 7 {out}")
+    expect ran.exit_code == 1 and ran.stdout == ""
+    expect ran.stderr.contains("ladder-book-2-0-0-seed-7.html")
   })
 }

@@ -10,6 +10,17 @@ pub fn each_between(text: Str, before: Str, after: Str) -> List<Text> {
   pieces[1..].map(piece => "{piece.cut_text(after).0}")
 }
 
+// Each page of a book. A browser looks for an id in the whole file, so no two may be the same.
+pub fn book_pages(html: Str) -> List<List<Picture>> {
+  ids = each_between(html, ` id="`, `"`)
+  expect Set.of(ids).size == ids.size
+
+  [body] = each_between(html, "<body>", "</body>") else panic("expected one body")
+  pages = body.split_text("<svg xmlns").list()
+  expect pages[0].is_blank() and pages[1..].all(page => page.trim().ends_with("</svg>"))
+  pages[1..].map(page => svg.read("<svg xmlns{page}"))
+}
+
 // A rectangle, in hundredths of a square from the house's top left corner.
 pub data Patch { left: Int, top: Int, right: Int, bottom: Int }
 

@@ -6,28 +6,29 @@ import ./ladder { Length }
 import ./puzzle { Puzzle }
 
 pub fn draw(puzzle: Puzzle, named: Map<Room, Text>, caption: Str) -> Text {
+  page("Carry the Ladder Through: {caption}", content(puzzle, named, caption))
+}
+
+pub fn content(puzzle: Puzzle, named: Map<Room, Text>, caption: Str) -> Html {
   plan = puzzle.plan
 
   // The mat takes up one more square, on the right or at the bottom.
   scale = 720.0 / F64((max(plan.floor.width, plan.floor.height) + 1) * square_size)
   left = (F64(page_width) - scale * F64(max(plan.floor.width, plan.mat.x + 1) * square_size)) / 2.0
   start = middle(plan.start, plan.length)
-  page(
-    "Carry the Ladder Through: {caption}",
+  """
+    <text x="380" y="42" font-size="32" font-weight="bold" text-anchor="middle">Carry the Ladder Through</text>
+    <text x="380" y="70" font-size="15" text-anchor="middle">Steer the ladder from START until one end is on the EXIT mat. Can you do it in {puzzle.key.size} moves?</text>
+    <g transform="translate({left.to_fixed(1)} 94) scale({scale.to_fixed(3)})">
+    {floors(plan.rooms)}
+    {drawing.house(plan, named)}
+    <g fill="white" stroke="#b86e00" stroke-width="0.8" stroke-dasharray="2.5 1.5">{placed(plan.start, capsule(plan.length))}</g>
+    <text x="{start.x}" y="{start.y + 2}" font-size="7" font-weight="bold" text-anchor="middle" fill="#b86e00">START</text>
+    </g>
+    {cut_outs(plan.length, scale)}
+    {rules(plan.length)}
+    <text x="740" y="1008" font-size="10" text-anchor="end" fill="#6d6880">{caption}</text>
     """
-      <text x="380" y="42" font-size="32" font-weight="bold" text-anchor="middle">Carry the Ladder Through</text>
-      <text x="380" y="70" font-size="15" text-anchor="middle">Steer the ladder from START until one end is on the EXIT mat. Can you do it in {puzzle.key.size} moves?</text>
-      <g transform="translate({left.to_fixed(1)} 94) scale({scale.to_fixed(3)})">
-      {floors(plan.rooms)}
-      {drawing.house(plan, named)}
-      <g fill="white" stroke="#b86e00" stroke-width="0.8" stroke-dasharray="2.5 1.5">{placed(plan.start, capsule(plan.length))}</g>
-      <text x="{start.x}" y="{start.y + 2}" font-size="7" font-weight="bold" text-anchor="middle" fill="#b86e00">START</text>
-      </g>
-      {cut_outs(plan.length, scale)}
-      {rules(plan.length)}
-      <text x="740" y="1008" font-size="10" text-anchor="end" fill="#6d6880">{caption}</text>
-      """,
-  )
 }
 
 const tints: List<Text> = ["#fff3d1", "#dcefff", "#e2f5da", "#fde3e3", "#ece4fa", "#d8f3ee"]

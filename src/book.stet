@@ -1,0 +1,74 @@
+// Many puzzles in one file to print.
+import markup
+import ./drawing
+import ./lineup { Entry }
+import ./sheet
+
+// Puzzles are counted from 0 here, and from 1 on paper.
+type Page = plan(puzzle: Size)
+
+pub type Book { entries: List<Entry>, pages: List<Page> }
+
+pub fn Book.new(take entries: List<Entry>) -> Book {
+  pages = List.filled_by(entries.size, at => Page.plan(at))
+  Book { entries, pages }
+}
+
+pub fn Book.page_count(self) -> Size { @pages.size }
+
+// Every page number that's printed comes from here, so it can't disagree with the pages' order.
+fn Book.number_of(self, page: Page) -> Int {
+  (@pages.find(page) else panic("the book has no such page")) + 1
+}
+
+// The margins leave a little more than a page's size, on A4 and on US Letter.
+const style: Html = """
+  <style>
+  @page \{ size: portrait; margin: 10mm 9mm }
+  body \{ margin: 0 }
+  body > svg \{ display: block; margin: 0 auto; break-inside: avoid }
+  body > svg + svg \{ break-before: page }
+  @media screen \{ body \{ background: #d8d5e0 } body > svg \{ margin: 5mm auto } }
+  </style>
+  """
+
+pub fn Book.draw(self) -> Text {
+  pages = @pages.map(page => @draw_page(page))
+  html: Html = """
+    <!doctype html>
+    <html lang="en">
+    <head>
+    <meta charset="utf-8">
+    <title>Carry the Ladder Through: a puzzle book</title>
+    {style}
+    </head>
+    <body>
+    {pages}</body>
+    </html>
+
+    """
+  html.into_text()
+}
+
+fn Book.draw_page(self, page: Page) -> Html {
+  number = @number_of(page)
+  content = match page {
+    :plan(at) => @plan(at)
+  }
+
+  drawing.page_element(
+    "Page {number}",
+    """
+      {content}
+      <text x="20" y="1008" font-size="13" font-weight="bold">Page {number}</text>
+      """,
+  )
+}
+
+fn Book.plan(self, at: Size) -> Html {
+  entry = @entries[at]
+  """
+    {sheet.content(entry.puzzle, entry.named, entry.caption())}
+    <text x="20" y="42" font-size="18" font-weight="bold">Puzzle {at + 1}</text>
+    """
+}

@@ -1,16 +1,21 @@
 // Many puzzles in one file to print.
 import markup
 import ./drawing
+import ./key
 import ./lineup { Entry }
 import ./sheet
 
 // Puzzles are counted from 0 here, and from 1 on paper.
-type Page = plan(puzzle: Size)
+type Page = plan(puzzle: Size) | key(puzzle: Size, part: Size)
 
 pub type Book { entries: List<Entry>, pages: List<Page> }
 
 pub fn Book.new(take entries: List<Entry>) -> Book {
-  pages = List.filled_by(entries.size, at => Page.plan(at))
+  var pages = List.filled_by(entries.size, at => Page.plan(at))
+  for at, entry in entries {
+    for part in 0..key.paginate(entry.puzzle).size { pages.push(:key(at, part)) }
+  }
+
   Book { entries, pages }
 }
 
@@ -19,6 +24,15 @@ pub fn Book.page_count(self) -> Size { @pages.size }
 // Every page number that's printed comes from here, so it can't disagree with the pages' order.
 fn Book.number_of(self, page: Page) -> Int {
   (@pages.find(page) else panic("the book has no such page")) + 1
+}
+
+// A line for each puzzle, for whoever prints the book.
+pub fn Book.contents(self) -> List<Text> {
+  List.filled_by(@entries.size, at => {
+    Entry { level, seed, puzzle, .. } = @entries[at]
+    page = @number_of(:key(at, 0))
+    "{at + 1}. {level.name}, seed {seed}, {puzzle.key.size} moves, key on page {page}"
+  })
 }
 
 // The margins leave a little more than a page's size, on A4 and on US Letter.
@@ -54,6 +68,7 @@ fn Book.draw_page(self, page: Page) -> Html {
   number = @number_of(page)
   content = match page {
     :plan(at) => @plan(at)
+    :key(at, part) => @key(at, part)
   }
 
   drawing.page_element(
@@ -70,5 +85,14 @@ fn Book.plan(self, at: Size) -> Html {
   """
     {sheet.content(entry.puzzle, entry.named, entry.caption())}
     <text x="20" y="42" font-size="18" font-weight="bold">Puzzle {at + 1}</text>
+    """
+}
+
+fn Book.key(self, at: Size, part: Size) -> Html {
+  entry = @entries[at]
+  """
+    {key.book_page(entry.puzzle, entry.named, part, id: @number_of(:key(at, part)))}
+    <text x="740" y="44" font-size="22" font-weight="bold" text-anchor="end">Puzzle {at + 1}</text>
+    {drawing.caption(entry.caption())}
     """
 }

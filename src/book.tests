@@ -1,6 +1,6 @@
-import ./lineup { Counts }
-import ./reading { book_pages, with_text }
-import ./svg { Picture }
+import ./reading { around, book_pages, hundredths, in_squares, patch, with_text }
+import ./samples
+import ./svg { Mark, Picture, Spot }
 
 // A book, and each of its pages as read back.
 data Sample { entries: List<Entry>, html: Text, pages: List<List<Picture>> }
@@ -10,25 +10,129 @@ fn sample_of(entries: List<Entry>) -> Sample {
   Sample { entries, html, pages: book_pages(html) }
 }
 
+// The hard puzzles have 19 panels and 104 moves.
 fn sample() -> Sample {
-  sample_of(lineup.choose(Counts { easy: 3, medium: 2, hard: 0 }, 0))
+  easy = [2, 1, samples.close_turns].map(seed => Entry(:easy, seed))
+  sample_of(easy + [Entry(:medium, 0), Entry(:medium, 1), Entry(:hard, 3156), Entry(:hard, 2043)])
 }
 
+fn words(page: [Picture]) -> List<Text> { page[0].marks.map(mark => mark.text) }
+
+// The pages that say that they're this puzzle's key, in order.
+fn Sample.key_pages(self, at: Int) -> List<List<Picture>> {
+  @pages.filter(page => {
+    words(page).has("Puzzle {at + 1}") and words(page).any(text => text.starts_with("The Key"))
+  })
+}
+
+// A page is measured in quarters of a millimeter.
+fn points(mark: Mark) -> F64 { mark.length("font-size") / 4.0 / 25.4 * 72.0 }
+
 test "every page is SVG at a single page's size, and shows its number" {
+  set_time_limit(120s)
   Sample { entries, html, pages } = sample()
   expect pages.size == Book(entries).page_count()
   expect html.count(`width="190mm" height="254mm" viewBox="0 0 760 1016"`) == pages.size
   for at, page in pages {
-    expect reading.patch(page[0].frame).holds(reading.around(with_text(page[0], "Page {at + 1}")))
+    expect patch(page[0].frame).holds(around(with_text(page[0], "Page {at + 1}")))
   }
 }
 
 test "the plans come first, and each is the single page with its puzzle's number added" {
+  set_time_limit(120s)
   Sample { entries, pages, .. } = sample()
   for at, entry in entries {
     single = svg.read(sheet.draw(entry.puzzle, entry.named, entry.caption()))[0].marks
     expect pages[at].size == 1 and pages[at][0].marks[..single.size] == single
     expect pages[at][0].marks[single.size..].map(mark => mark.text)
       == ["Puzzle {at + 1}", "Page {at + 1}"]
+  }
+}
+
+fn thousandths(spot: Spot) -> (Int, Int) { (hundredths(10.0 * spot.x), hundredths(10.0 * spot.y)) }
+
+// What a picture shows, whatever its size and place on the page.
+fn shapes(picture: Picture) -> List<(Text, Text, Text, List<(Int, Int)>)> {
+  marks = in_squares(picture).marks.filter(mark => mark.text.to_int() is none)
+  marks.map(
+    mark => (
+      mark.tag,
+      mark.text,
+      mark.get("fill"),
+      mark.lines.flat_map(line => line.map(spot => thousandths(spot))),
+    )
+  )
+}
+
+fn positions(picture: Picture) -> List<Mark> {
+  picture.marks.filter(mark => mark.get("class") == "position")
+}
+
+fn headings(page: [Picture]) -> List<Text> {
+  words(page).filter(text => text.starts_with("Turn in") or text.cut(' ').0.to_int() is not none)
+}
+
+test "a key has the single key's map, summary and panels, six on its first page and then nine" {
+  set_time_limit(120s)
+  book = sample()
+  for at, entry in book.entries {
+    (single, pages) = (svg.read(key.draw(entry.puzzle, entry.named, "")), book.key_pages(at))
+    panels = single.size - 2
+    expect pages[0].size - 2 == min(panels, 6)
+    for part in 1..pages.size {
+      expect 0 < pages[part].size - 1 == min(panels - 6 - 9 * (part - 1), 9)
+    }
+
+    expect single[0].marks
+      .filter(mark => mark.middle().y < 390.0)
+      .all(mark => pages[0][0].marks.has(mark))
+    expect pages.flat_map(page => headings(page)) == headings(single)
+
+    pictures = pages.flat_map(page => page[1..])
+    expect pictures.size == single.size - 1
+    for index, picture in pictures {
+      alone = single[index + 1]
+      expect shapes(picture) == shapes(alone)
+      expect patch(in_squares(picture).frame) == patch(in_squares(alone).frame)
+      expect positions(picture).map(mark => mark.text) == positions(alone).map(mark => mark.text)
+    }
+  }
+
+  expect List.filled_by(7, at => book.key_pages(at).size) == [1, 2, 1, 1, 2, 3, 2]
+}
+
+// A digit of the page's bold font is 0.71 of its size wide, and 0.75 of it tall.
+test "a position under 100 is 9 points or more, and a longer one is clear of its disc's rim" {
+  set_time_limit(120s)
+  pairs =
+    sample().pages.flat_map(page => page.flat_map(picture => positions(picture))).chunks(2).list()
+  expect pairs.any(pair => pair[1].text == "104")
+  for pair in pairs {
+    (disc, number) = (pair[0], pair[1])
+    expect around(disc).holds(around(number))
+    if number.text.size < 3 {
+      expect points(number) >= 9.0
+    } else {
+      size = number.length("font-size")
+      baseline = number.middle().y - disc.middle().y
+      corner = (0.71 * size * 1.5).hypot(max(baseline, 0.75 * size - baseline))
+      expect hundredths(number.middle().x - disc.middle().x) == 0
+        and number.get("text-anchor") == "middle"
+      expect corner < disc.length("r") - disc.length("stroke-width")
+    }
+  }
+}
+
+test "the pictures fit on their pages, clear of each other and of the words" {
+  set_time_limit(120s)
+  for page in sample().pages {
+    paper = patch(page[0].frame)
+    expect page[0].marks.all(mark => paper.holds(around(mark)))
+
+    texts = page[0].marks.filter(mark => mark.tag == "text").map(mark => around(mark))
+    frames = page[1..].map(picture => patch(picture.frame))
+    for at, frame in frames {
+      expect paper.holds(frame) and not (frames[..at] + texts).any(other => other.overlaps(frame))
+    }
   }
 }

@@ -28,6 +28,12 @@ pub fn page_element(title: Str, content: Html) -> Html {
     """
 }
 
+pub fn caption(words: Str) -> Html {
+  """
+    <text x="740" y="1008" font-size="10" text-anchor="end" fill="#6d6880">{words}</text>
+    """
+}
+
 pub data Point { x: Int, y: Int }
 
 pub fn center(tile: Tile) -> Point { Point { x: tile.x * tile_pitch, y: tile.y * tile_pitch } }

@@ -1,4 +1,4 @@
-// The answer page: a map of the whole route, and then each stage with its positions numbered.
+// The answer: a map of the whole route, and then each stage with its positions numbered.
 import markup
 import ./drawing { capsule, center, ink, middle, outline, page, placed, wooden_ladder }
 import ./floor { Room, square_size }
@@ -13,17 +13,76 @@ const walker_color = "#1668c7"
 const side_room_tint = "#e9d8fa"
 const side_room_color = "#9b2fc9"
 
+// What differs between a key that has one page and a key in a book.
+data Style {
+  house: Html,             // Shows the house, which a page defines once for all its pictures.
+  long_number: Lettering,  // For positions from 100 on.
+}
+
+data Lettering { size: Int, baseline: F64 }
+
+const short_number = Lettering { size: 11, baseline: 3.8 }
+
 pub fn draw(puzzle: Puzzle, named: Map<Room, Text>, caption: Str) -> Text {
+  style = Style {
+    house: `<use href="#house"/>`,
+    long_number: Lettering { ..short_number, size: 8 },
+  }
+
+  all_stages = stages.split(puzzle)
+  count = all_stages.size
+  columns = List.filled_by(count, n => n + 1).max_by(n => scale_for(count, n))
+    else panic("a key has a move")
+  cells = panels(puzzle, named, style, all_stages, columns)
   page(
     "Key to Carry the Ladder Through: {caption}",
     """
-      <defs><g id="house">{floors(puzzle)}{drawing.house(puzzle.plan, named)}</g></defs>
-      {overview(puzzle)}
+      <defs><g id="house">{house(puzzle, named)}</g></defs>
+      {overview(puzzle, style)}
       {summary(puzzle, named)}
-      {panels(puzzle, named)}
-      <text x="740" y="1008" font-size="10" text-anchor="end" fill="#6d6880">{caption}</text>
+      {centered(cells, columns, scale_for(count, columns), below_map)}
+      {drawing.caption(caption)}
       """,
   )
+}
+
+// In a book, panels are three abreast, which makes a position's number more than 9 points.
+const book_columns = 3
+const panels_on_first_page = 6
+const panels_on_further_pages = 9
+
+// The stages on each of a key's pages in a book.
+pub fn paginate(puzzle: Puzzle) -> List<List<Stage>> {
+  all_stages = stages.split(puzzle)
+  first = all_stages.first_items(panels_on_first_page)
+  further = all_stages[first.size..].chunks(panels_on_further_pages).map(chunk => copy chunk)
+  [copy first] + further
+}
+
+// One of those pages, counted from 0. A book is one file, so no two of its pages may share an `id`.
+pub fn book_page(puzzle: Puzzle, named: Map<Room, Text>, part: Size, id: Int) -> Html {
+  style = Style {
+    house: "<use href='#house-{id}'/>",
+    long_number: Lettering { size: 7, baseline: 2.6 },
+  }
+
+  heading: Html = if part == 0 {
+    "{overview(puzzle, style)}{summary(puzzle, named)}"
+  } else {
+    "<text x='20' y='44' font-size='30' font-weight='bold'>The Key, continued</text>"
+  }
+
+  cells = panels(puzzle, named, style, paginate(puzzle)[part], book_columns)
+  scale = F64(panels_width) / F64(book_columns * cell_width)
+  """
+    <defs><g id="house-{id}">{house(puzzle, named)}</g></defs>
+    {heading}
+    {centered(cells, book_columns, scale, if part == 0 { below_map } else { below_heading })}
+    """
+}
+
+fn house(puzzle: Puzzle, named: Map<Room, Text>) -> Html {
+  "{floors(puzzle)}{drawing.house(puzzle.plan, named)}"
 }
 
 fn floors(puzzle: Puzzle) -> List<Html> {
@@ -33,13 +92,13 @@ fn floors(puzzle: Puzzle) -> List<Html> {
   })
 }
 
-fn overview(puzzle: Puzzle) -> Html {
+fn overview(puzzle: Puzzle, style: Style) -> Html {
   plan = puzzle.plan
   size = (max(plan.floor.width, plan.floor.height) + 1) * square_size + 8
   ladder = wooden_ladder(plan.length)
   """
     <svg x="16" y="12" width="370" height="370" viewBox="-4 -4 {size} {size}">
-    <use href="#house"/>
+    {style.house}
     {sweeps(puzzle.key, plan.length)}
     {placed(plan.start, ladder)}
     <g fill="none" stroke-width="2.2" stroke-linecap="round" stroke-linejoin="round">
@@ -100,20 +159,29 @@ const cell_height = 216
 const panels_width = 730
 const panels_height = 606
 
-fn panels(puzzle: Puzzle, named: Map<Room, Text>) -> Html {
-  all_stages = stages.split(puzzle)
-  count = all_stages.size
-  columns = List.filled_by(count, n => n + 1).max_by(n => scale_for(count, n))
-    else panic("a key has a move")
-  scale = scale_for(count, columns)
-  left = 20.0 + (F64(panels_width) - scale * F64(columns * cell_width)) / 2.0
+// How far down the page the panels begin.
+const below_map = 392
+const below_heading = 72
+
+fn panels(
+  puzzle: Puzzle,
+  named: Map<Room, Text>,
+  style: Style,
+  shown: [Stage],
+  columns: Int,
+) -> List<Html> {
   var cells = List<Html>()
-  for at, stage in all_stages {
+  for at, stage in shown {
     (x, y) = (at % columns * cell_width, at / columns * cell_height)
-    cells.push("<g transform='translate({x} {y})'>{panel(puzzle, named, stage)}</g>\n")
+    cells.push("<g transform='translate({x} {y})'>{panel(puzzle, named, style, stage)}</g>\n")
   }
 
-  "<g transform='translate({left.to_fixed(1)} 392) scale({scale.to_fixed(3)})'>{cells}</g>"
+  cells
+}
+
+fn centered(cells: List<Html>, columns: Int, scale: F64, top: Int) -> Html {
+  left = 20.0 + (F64(panels_width) - scale * F64(columns * cell_width)) / 2.0
+  "<g transform='translate({left.to_fixed(1)} {top}) scale({scale.to_fixed(3)})'>{cells}</g>"
 }
 
 fn scale_for(count: Int, columns: Int) -> F64 {
@@ -123,7 +191,7 @@ fn scale_for(count: Int, columns: Int) -> F64 {
   )
 }
 
-fn panel(puzzle: Puzzle, named: Map<Room, Text>, stage: Stage) -> Html {
+fn panel(puzzle: Puzzle, named: Map<Room, Text>, style: Style, stage: Stage) -> Html {
   (floor, length) = (puzzle.plan.floor, puzzle.plan.length)
   window = stages.window(length)
   left = window_start(stage.area.left, stage.area.right, window, floor.width)
@@ -133,14 +201,14 @@ fn panel(puzzle: Puzzle, named: Map<Room, Text>, stage: Stage) -> Html {
   positions = poses(stage.steps)
   outlines = positions.map(pose => placed(pose, capsule(length)))
   var numbers = List<Html>()
-  for at, pose in positions { numbers.push(number(stage.first + at, pose, length)) }
+  for at, pose in positions { numbers.push(number(stage.first + at, pose, length, style)) }
 
   note = if stage.side_room is some(room) { "Turn in the {named[room]}" } else { "" }
   """
     <text y="13" font-size="11" font-weight="bold">{stage.first} to {stage.first + stage.steps.size}</text>
     <text x="190" y="13" font-size="10" text-anchor="end" fill="{side_room_color}">{note}</text>
     <svg y="18" width="190" height="190" viewBox="{left * square_size - 4} {top * square_size - 4} {size} {size}">
-    <use href="#house"/>
+    {style.house}
     <g fill="#ffd98a" fill-opacity="0.55" stroke="{ladder_color}" stroke-width="0.7">{outlines}</g>
     {sweeps(stage.steps, length)}
     {placed(positions[positions.size - 1], wooden_ladder(length))}
@@ -156,10 +224,10 @@ fn window_start(low: Int, high: Int, window: Int, house: Int) -> Int {
   max(min((low + high - window) / 2, max(house, high) - window), 0)
 }
 
-fn number(moves: Int, pose: Pose, length: Length) -> Html {
+fn number(moves: Int, pose: Pose, length: Length, style: Style) -> Html {
   at = middle(pose, length)
-  size = if moves < 100 { 11 } else { 8 }
+  Lettering { size, baseline } = if moves < 100 { short_number } else { style.long_number }
   """
-    <g class="position" transform="translate({at.x} {at.y})"><circle r="8.8" fill="white" stroke="{ink}" stroke-width="0.7"/><text y="3.8" font-size="{size}">{moves}</text></g>
+    <g class="position" transform="translate({at.x} {at.y})"><circle r="8.8" fill="white" stroke="{ink}" stroke-width="0.7"/><text y="{baseline}" font-size="{size}">{moves}</text></g>
     """
 }

@@ -50,6 +50,7 @@ fn save_book(folder: Path, name: Str, counts: Counts, seed: u32) {
 
   book = Book(lineup.choose(counts, seed))
   io.save("{folder}/{name}", book.draw())
+  for line in book.contents() { Console.print(line) }
   Console.print("Saved {name} ({book.page_count()} pages).")
 }
 

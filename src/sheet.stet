@@ -27,7 +27,7 @@ pub fn content(puzzle: Puzzle, named: Map<Room, Text>, caption: Str) -> Html {
     </g>
     {cut_outs(plan.length, scale)}
     {rules(plan.length)}
-    <text x="740" y="1008" font-size="10" text-anchor="end" fill="#6d6880">{caption}</text>
+    {drawing.caption(caption)}
     """
 }
 

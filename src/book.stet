@@ -1,17 +1,19 @@
 // Many puzzles in one file to print.
 import markup
 import ./drawing
+import ./hints
 import ./key
 import ./lineup { Entry }
 import ./sheet
 
 // Puzzles are counted from 0 here, and from 1 on paper.
-type Page = plan(puzzle: Size) | key(puzzle: Size, part: Size)
+type Page = plan(puzzle: Size) | first_hints | key(puzzle: Size, part: Size)
 
 pub type Book { entries: List<Entry>, pages: List<Page> }
 
 pub fn Book.new(take entries: List<Entry>) -> Book {
   var pages = List.filled_by(entries.size, at => Page.plan(at))
+  pages.push(:first_hints)
   for at, entry in entries {
     for part in 0..key.paginate(entry.puzzle).size { pages.push(:key(at, part)) }
   }
@@ -68,6 +70,7 @@ fn Book.draw_page(self, page: Page) -> Html {
   number = @number_of(page)
   content = match page {
     :plan(at) => @plan(at)
+    :first_hints => hints.first(@entries)
     :key(at, part) => @key(at, part)
   }
 

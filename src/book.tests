@@ -1,4 +1,4 @@
-import ./reading { around, book_pages, hundredths, in_squares, patch, with_text }
+import ./reading { around, book_pages, hundredths, in_squares, patch, points, with_text }
 import ./samples
 import ./svg { Mark, Picture, Spot }
 
@@ -25,9 +25,6 @@ fn Sample.key_pages(self, at: Int) -> List<List<Picture>> {
   })
 }
 
-// A page is measured in quarters of a millimeter.
-fn points(mark: Mark) -> F64 { mark.length("font-size") / 4.0 / 25.4 * 72.0 }
-
 test "every page is SVG at a single page's size, and shows its number" {
   set_time_limit(120s)
   Sample { entries, html, pages } = sample()
@@ -46,6 +43,18 @@ test "the plans come first, and each is the single page with its puzzle's number
     expect pages[at].size == 1 and pages[at][0].marks[..single.size] == single
     expect pages[at][0].marks[single.size..].map(mark => mark.text)
       == ["Puzzle {at + 1}", "Page {at + 1}"]
+  }
+}
+
+test "each first hint names the rooms that its puzzle's key lists, in the same order" {
+  set_time_limit(120s)
+  book = sample()
+  hints = words(book.pages[book.entries.size]).join(" ").split_text("Puzzle ").list()
+  expect hints[0].contains("First Hints") and hints.size == book.entries.size + 1
+  for at, hint in hints[1..] {
+    turns = words(book.key_pages(at)[0]).filter(text => text.contains(", at move "))
+    rooms = turns.map(turn => "{turn.cut(',').0}")
+    expect hint.cut('.').0 == "{at + 1} Turn in {rooms.join(", then ")}"
   }
 }
 

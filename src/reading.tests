@@ -116,7 +116,9 @@ fn letter_width(letter: u8) -> Int {
     'A'..='Z' => capital_widths[letter - 'A']
     'a'..='z' => small_widths[letter - 'a']
     '0'..='9' => 64
-    ' ' => 32
+    ' ' | ',' | '.' => 32
+    ':' => 34
+    '?' => 54
     else => panic("an unknown letter")
   }
 }
@@ -125,15 +127,25 @@ fn letter_width(letter: u8) -> Int {
 pub fn name_patch(picture: Picture, name: Str) -> Patch {
   mark = with_text(picture, name)
   expect mark.get("text-anchor") == "middle" and mark.get("font-weight") == ""
-  (at, size) = (mark.middle(), mark.length("font-size"))
-  half = size * F64(name.bytes.sum(letter => letter_width(letter))) / 200.0
-  patch(Bounds {
-    left: at.x - half,
-    top: at.y - 0.76 * size,
-    right: at.x + half,
-    bottom: at.y + 0.24 * size,
-  })
+  text_patch(mark)
 }
+
+// All that a line of text covers. Bold is allowed a fifth more width.
+pub fn text_patch(mark: Mark) -> Patch {
+  (at, size) = (mark.middle(), mark.length("font-size"))
+  weight = if mark.get("font-weight") == "bold" { 1.2 } else { 1.0 }
+  width = weight * size * F64(mark.text.bytes.sum(letter => letter_width(letter))) / 100.0
+  left = match mark.get("text-anchor") {
+    "middle" => at.x - width / 2.0
+    "end" => at.x - width
+    else => at.x
+  }
+
+  patch(Bounds { left, top: at.y - 0.76 * size, right: left + width, bottom: at.y + 0.24 * size })
+}
+
+// The size that text prints at. A page is measured in quarters of a millimeter.
+pub fn points(mark: Mark) -> F64 { mark.length("font-size") / 4.0 / 25.4 * 72.0 }
 
 pub fn walls(picture: Picture) -> List<Patch> {
   solid = only(picture.marks.filter(mark => mark.get("class") == "solid"))

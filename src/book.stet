@@ -1,19 +1,24 @@
 // Many puzzles in one file to print.
 import markup
 import ./drawing
-import ./hints
+import ./hints { second_hints_on_a_page }
 import ./key
 import ./lineup { Entry }
 import ./sheet
 
 // Puzzles are counted from 0 here, and from 1 on paper.
-type Page = plan(puzzle: Size) | first_hints | key(puzzle: Size, part: Size)
+type Page =
+  | plan(puzzle: Size)
+  | first_hints
+  | second_hints(part: Size)
+  | key(puzzle: Size, part: Size)
 
 pub type Book { entries: List<Entry>, pages: List<Page> }
 
 pub fn Book.new(take entries: List<Entry>) -> Book {
   var pages = List.filled_by(entries.size, at => Page.plan(at))
   pages.push(:first_hints)
+  for part in 0..entries.size.ceil_div(second_hints_on_a_page) { pages.push(:second_hints(part)) }
   for at, entry in entries {
     for part in 0..key.paginate(entry.puzzle).size { pages.push(:key(at, part)) }
   }
@@ -71,6 +76,7 @@ fn Book.draw_page(self, page: Page) -> Html {
   content = match page {
     :plan(at) => @plan(at)
     :first_hints => hints.first(@entries)
+    :second_hints(part) => hints.second(@entries, part)
     :key(at, part) => @key(at, part)
   }
 

@@ -5,6 +5,7 @@ import random
 import ./floor { Floor, Room, Square, Tile, half_width, square_size, tile_pitch }
 import ./ladder { Axis, Length, Move, Pose, radius }
 import ./puzzle { Plan }
+import ./search { Step }
 
 // This is 190 by 254 mm, which fits on both A4 and US Letter.
 pub const page_width = 760
@@ -85,6 +86,18 @@ pub fn sweep(pivot: Point, length: Length, swing: Move, axis: Axis) -> Html {
     <path transform="rotate(62)" d="M{arc - 4} 0h8l-4.5 7z" fill="#b3251f"/>
     </g>
     """
+}
+
+pub fn sweeps(steps: [Step], length: Length) -> List<Html> {
+  steps.filter(step => step.move.is_swing).map(step => {
+    sweep(center(step.from.pivot(length, step.move)), length, step.move, step.from.axis)
+  })
+}
+
+// A square viewBox that has all of a house and its mat.
+pub fn whole_house(floor: Floor) -> Text {
+  size = (max(floor.width, floor.height) + 1) * square_size + 8
+  "-4 -4 {size} {size}"
 }
 
 const names: List<Text> = [

@@ -1,6 +1,10 @@
-// A book's pages of hints. A first hint names the side rooms.
+// A book's pages of hints. A first hint names the side rooms, and a second shows a stop in each.
 import markup
+import ./drawing { center, ink, placed, sweeps, wooden_ladder }
+import ./floor { Tile }
+import ./ladder { Length, Pose }
 import ./lineup { Entry }
+import ./sheet
 import ./stops
 
 // This is just over 9 points.
@@ -47,3 +51,88 @@ fn sentence(names: [Text]) -> List<Text> {
 
   phrases.chunks(rooms_on_a_line).map(line => line.join(" "))
 }
+
+// Second hints are two abreast, each in a cell of this size.
+pub const second_hints_on_a_page = 4
+const cell_width = 370
+const cell_height = 466
+
+// One page of them, counted from 0.
+pub fn second(entries: [Entry], part: Size) -> Html {
+  skipped = part * second_hints_on_a_page
+  var cells = List<Html>()
+  for at, entry in entries[skipped..].first_items(second_hints_on_a_page) {
+    (x, y) = (20 + at % 2 * cell_width, 60 + at / 2 * cell_height)
+    cells.push("<g transform='translate({x} {y})'>{cell(entry, skipped + at + 1)}</g>\n")
+  }
+
+  """
+    <text x="20" y="44" font-size="30" font-weight="bold">Second Hints</text>
+    <text x="740" y="44" font-size="{font_size}" text-anchor="end">Each letter is on the ladder, just after a swing.</text>
+    {cells}
+    """
+}
+
+fn cell(entry: Entry, number: Int) -> Html {
+  (plan, all_stops) = (entry.puzzle.plan, stops.of(entry.puzzle))
+  swings = all_stops.map(stop => stop.swing)
+  poses = swings.map(swing => swing.to)
+
+  // The house gives way if there are many lines to go below it.
+  size = min(350, cell_height - 40 - line_height * all_stops.size)
+  var letters = List<Html>(), lines = List<Html>()
+  for at, spot in letter_spots(poses, plan.length) {
+    (stop, letter) = (all_stops[at], Char(u8('A' + at)))
+    letters.push(lettered_disc(letter, spot))
+    lines.push("""
+      <text y="{size + 42 + at * line_height}">{letter}: {stop.from_start.with_noun("move", "moves")} from START, {stop.to_go} to go.</text>
+      """)
+  }
+
+  """
+    <text y="18" font-size="16" font-weight="bold">Puzzle {number}</text>
+    <svg y="26" width="{size}" height="{size}" viewBox="{drawing.whole_house(plan.floor)}">
+    {sheet.floor_plan(plan, entry.named)}
+    {sweeps(swings, plan.length)}
+    {poses.map(pose => placed(pose, wooden_ladder(plan.length)))}
+    <g font-size="15" font-weight="bold" text-anchor="middle">{letters}</g>
+    </svg>
+    <g font-size="{font_size}">{lines}</g>
+    """
+}
+
+fn lettered_disc(letter: Char, spot: Tile) -> Html {
+  at = center(spot)
+  """
+    <g class="stop" transform="translate({at.x} {at.y})"><circle r="9.4" fill="white" stroke="{ink}" stroke-width="0.8"/><text y="5.4">{letter}</text></g>
+    """
+}
+
+// A letter goes as near to its ladder's middle as it can, clear of the other letters and ladders.
+fn letter_spots(poses: [Pose], length: Length) -> List<Tile> {
+  var spots = List<Tile>()
+  for pose in poses {
+    others = poses.filter(other => other != pose).flat_map(other => tiles_under(other, length))
+    own = tiles_under(pose, length)
+    spot = own.min_by(tile => {
+      (crowds(tile, spots), crowds(tile, others), distance(tile, own[length - 1]))
+    }) else panic("a ladder covers a tile")
+
+    spots.push(spot)
+  }
+
+  spots
+}
+
+fn tiles_under(pose: Pose, length: Length) -> List<Tile> {
+  (dx, dy) = if pose.axis == :across { (1, 0) } else { (0, 1) }
+  List.filled_by(2 * length - 1, at => Tile {
+    x: 2 * pose.x + 1 + at * dx,
+    y: 2 * pose.y + 1 + at * dy,
+  })
+}
+
+// A disc is almost a square wide, which is two tiles.
+fn crowds(tile: Tile, others: [Tile]) -> Bool { others.any(other => distance(tile, other) < 2) }
+
+fn distance(a: Tile, b: Tile) -> Int { max((a.x - b.x).abs(), (a.y - b.y).abs()) }

@@ -1,6 +1,6 @@
 // The answer: a map of the whole route, and then each stage with its positions numbered.
 import markup
-import ./drawing { capsule, center, ink, middle, outline, page, placed, wooden_ladder }
+import ./drawing { capsule, ink, middle, outline, page, placed, sweeps, wooden_ladder }
 import ./floor { Room, square_size }
 import ./ladder { Length, Pose }
 import ./puzzle { Puzzle }
@@ -94,10 +94,9 @@ fn floors(puzzle: Puzzle) -> List<Html> {
 
 fn overview(puzzle: Puzzle, style: Style) -> Html {
   plan = puzzle.plan
-  size = (max(plan.floor.width, plan.floor.height) + 1) * square_size + 8
   ladder = wooden_ladder(plan.length)
   """
-    <svg x="16" y="12" width="370" height="370" viewBox="-4 -4 {size} {size}">
+    <svg x="16" y="12" width="370" height="370" viewBox="{drawing.whole_house(plan.floor)}">
     {style.house}
     {sweeps(puzzle.key, plan.length)}
     {placed(plan.start, ladder)}
@@ -113,12 +112,6 @@ fn poses(steps: [Step]) -> List<Pose> { [steps[0].from] + steps.map(step => step
 
 fn trail(steps: [Step], length: Length) -> Text {
   poses(steps).map(pose => middle(pose, length)).map(at => "{at.x},{at.y}").join(" ")
-}
-
-fn sweeps(steps: [Step], length: Length) -> List<Html> {
-  steps.filter(step => step.move.is_swing).map(step => {
-    drawing.sweep(center(step.from.pivot(length, step.move)), length, step.move, step.from.axis)
-  })
 }
 
 fn summary(puzzle: Puzzle, named: Map<Room, Text>) -> Html {

@@ -1,12 +1,12 @@
 import ./child
 import ./maker
 import ./reading {
-  Patch, around, distance, expect_house, floor_of, hundredths, in_squares, ladder_patch, ladders,
-  legend_for, only, patch, room_patch, walls,
+  Patch, around, expect_house, expect_sweeps, floor_of, in_squares, ladder_patch, ladders,
+  legend_for, only, patch, room_patch, rounded, side_room_of, walls,
 }
 import ./samples
 import ./sheet
-import ./svg { Mark, Picture, Spot }
+import ./svg { Mark, Picture }
 
 // A puzzle, and its key as read back. The map and the panels are measured in squares.
 data Sample {
@@ -38,8 +38,6 @@ fn middle_of(pose: Pose, length: Int) -> (Int, Int) {
   box = ladder_patch(pose, length)
   ((box.left + box.right) / 2, (box.top + box.bottom) / 2)
 }
-
-fn rounded(spot: Spot) -> (Int, Int) { (hundredths(spot.x), hundredths(spot.y)) }
 
 // Each number in a panel, with the disc that it's written on.
 fn drawn_numbers(panel: Picture) -> List<(Int, Mark)> {
@@ -97,48 +95,6 @@ test "a panel outlines the ladder at each of its numbers, and ends with the wood
   }
 }
 
-fn ends_of(pose: Pose, length: Int) -> List<(Int, Int)> {
-  box = ladder_patch(pose, length)
-  [(box.left + 30, box.top + 30), (box.right - 30, box.bottom - 30)]
-}
-
-// Checks that a picture has a sweep for each swing, and no others.
-fn expect_sweeps(picture: Picture, steps: [Step], length: Int, paper_walls: [Patch]) {
-  swings = steps.filter(step => step.from.axis != step.to.axis)
-  drawn = picture.marks.filter(mark => mark.get("class") == "sweep")
-  expect drawn.size == 3 * swings.size
-  for at, swing in swings {
-    [area, shaft, head] = drawn[3 * at..3 * at + 3] else panic("a sweep has an arrow")
-    [outline] = area.lines else panic("expected one outline")
-    (pivot, rim) = (outline[0], outline[1..outline.size - 1])
-    (first, last) = (rim[0], rim[rim.size - 1])
-    expect [rounded(pivot), rounded(first)].sorted() == ends_of(swing.from, length)
-    expect [rounded(pivot), rounded(last)].sorted() == ends_of(swing.to, length)
-
-    // It's a quarter disc, and its round border adds the ladder's width.
-    span = 100 * (length - 1)
-    expect rim.all(spot => hundredths(distance(spot, pivot)) == span)
-    expect around(area) == patch(svg.bounds([pivot, first, last]))
-    expect hundredths(area.length("stroke-width")) == 60 and area.get("stroke-linejoin") == "round"
-    expect area.get("fill") == area.get("stroke") and area.get("fill") != "none"
-    expect patch(picture.frame).holds(around(area).grown(30))
-
-    // The arrow curves around the pivot, and points to where the ladder ends up.
-    expect Set.of(shaft.lines[0].map(spot => hundredths(distance(spot, pivot)))).size == 1
-    expect around(area).holds(around(shaft)) and around(area).holds(around(head))
-    expect distance(head.middle(), last) < distance(shaft.lines[0][0], last)
-
-    near = paper_walls.filter(wall => wall.overlaps(around(area).grown(31)))
-    for tip in rim {
-      for along in 0..=span by 20 {
-        part = F64(along) / F64(span)
-        spot = Spot { x: pivot.x + (tip.x - pivot.x) * part, y: pivot.y + (tip.y - pivot.y) * part }
-        expect near.all(wall => wall.distance_to(spot) > 0.3)
-      }
-    }
-  }
-}
-
 test "each drawn sweep joins its two positions, and misses the walls on the child's page" {
   set_time_limit(120s)
   Sample { puzzle, named, map, panels, .. } = sample()
@@ -176,16 +132,6 @@ test "the trails and the tinted rooms are what the legend says they are" {
     tinted = puzzle.plan.rooms.filter(room => floor_of(picture, room).get("fill") == tint)
     expect tinted == puzzle.side_rooms
   }
-}
-
-// The side room that holds the middle of a swing's square.
-fn side_room_of(step: Step, puzzle: Puzzle) -> Room? {
-  (a, b) = (ladder_patch(step.from, puzzle.plan.length), ladder_patch(step.to, puzzle.plan.length))
-  x = (min(a.left, b.left) + max(a.right, b.right)) / 2
-  y = (min(a.top, b.top) + max(a.bottom, b.bottom)) / 2
-  middle = Patch { left: x, top: y, right: x, bottom: y }.grown(1)
-  if step.from.axis == step.to.axis { return none }
-  puzzle.side_rooms.first_where(room => room_patch(room).holds(middle))
 }
 
 test "the summary has the key's moves and swings, and its first turn in each side room" {

@@ -1,7 +1,8 @@
 // Reads a page back, to test what's on the paper and not what was meant to be.
 import ./floor { Room, Tile }
 import ./ladder { Pose }
-import ./puzzle { Plan }
+import ./puzzle { Plan, Puzzle }
+import ./search { Step }
 import ./svg { Bounds, Mark, Picture, Spot, bounds }
 
 // The text between each `before` and the `after` that follows it.
@@ -276,4 +277,58 @@ pub fn expect_name(picture: Picture, plan: Plan, room: Room, name: Str) {
   expect room_patch(room).holds(letters)
   expect not walls(picture).any(wall => wall.overlaps(letters))
   expect not ladder_patch(plan.start, plan.length).overlaps(letters)
+}
+
+pub fn rounded(spot: Spot) -> (Int, Int) { (hundredths(spot.x), hundredths(spot.y)) }
+
+fn ends_of(pose: Pose, length: Int) -> List<(Int, Int)> {
+  box = ladder_patch(pose, length)
+  [(box.left + 30, box.top + 30), (box.right - 30, box.bottom - 30)]
+}
+
+// Checks that a picture has a sweep for each swing, and no others.
+pub fn expect_sweeps(picture: Picture, steps: [Step], length: Int, paper_walls: [Patch]) {
+  swings = steps.filter(step => step.from.axis != step.to.axis)
+  drawn = picture.marks.filter(mark => mark.get("class") == "sweep")
+  expect drawn.size == 3 * swings.size
+  for at, swing in swings {
+    [area, shaft, head] = drawn[3 * at..3 * at + 3] else panic("a sweep has an arrow")
+    [outline] = area.lines else panic("expected one outline")
+    (pivot, rim) = (outline[0], outline[1..outline.size - 1])
+    (first, last) = (rim[0], rim[rim.size - 1])
+    expect [rounded(pivot), rounded(first)].sorted() == ends_of(swing.from, length)
+    expect [rounded(pivot), rounded(last)].sorted() == ends_of(swing.to, length)
+
+    // It's a quarter disc, and its round border adds the ladder's width.
+    span = 100 * (length - 1)
+    expect rim.all(spot => hundredths(distance(spot, pivot)) == span)
+    expect around(area) == patch(bounds([pivot, first, last]))
+    expect hundredths(area.length("stroke-width")) == 60 and area.get("stroke-linejoin") == "round"
+    expect area.get("fill") == area.get("stroke") and area.get("fill") != "none"
+    expect patch(picture.frame).holds(around(area).grown(30))
+
+    // The arrow curves around the pivot, and points to where the ladder ends up.
+    expect Set.of(shaft.lines[0].map(spot => hundredths(distance(spot, pivot)))).size == 1
+    expect around(area).holds(around(shaft)) and around(area).holds(around(head))
+    expect distance(head.middle(), last) < distance(shaft.lines[0][0], last)
+
+    near = paper_walls.filter(wall => wall.overlaps(around(area).grown(31)))
+    for tip in rim {
+      for along in 0..=span by 20 {
+        part = F64(along) / F64(span)
+        spot = Spot { x: pivot.x + (tip.x - pivot.x) * part, y: pivot.y + (tip.y - pivot.y) * part }
+        expect near.all(wall => wall.distance_to(spot) > 0.3)
+      }
+    }
+  }
+}
+
+// The side room that holds the middle of a swing's square.
+pub fn side_room_of(step: Step, puzzle: Puzzle) -> Room? {
+  (a, b) = (ladder_patch(step.from, puzzle.plan.length), ladder_patch(step.to, puzzle.plan.length))
+  x = (min(a.left, b.left) + max(a.right, b.right)) / 2
+  y = (min(a.top, b.top) + max(a.bottom, b.bottom)) / 2
+  middle = Patch { left: x, top: y, right: x, bottom: y }.grown(1)
+  if step.from.axis == step.to.axis { return none }
+  puzzle.side_rooms.first_where(room => room_patch(room).holds(middle))
 }

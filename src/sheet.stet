@@ -3,7 +3,7 @@ import markup
 import ./drawing { capsule, ink, middle, outline, page, page_width, placed, wooden_ladder }
 import ./floor { Room, square_size }
 import ./ladder { Length }
-import ./puzzle { Puzzle }
+import ./puzzle { Plan, Puzzle }
 
 pub fn draw(puzzle: Puzzle, named: Map<Room, Text>, caption: Str) -> Text {
   page("Carry the Ladder Through: {caption}", content(puzzle, named, caption))
@@ -15,19 +15,26 @@ pub fn content(puzzle: Puzzle, named: Map<Room, Text>, caption: Str) -> Html {
   // The mat takes up one more square, on the right or at the bottom.
   scale = 720.0 / F64((max(plan.floor.width, plan.floor.height) + 1) * square_size)
   left = (F64(page_width) - scale * F64(max(plan.floor.width, plan.mat.x + 1) * square_size)) / 2.0
-  start = middle(plan.start, plan.length)
   """
     <text x="380" y="42" font-size="32" font-weight="bold" text-anchor="middle">Carry the Ladder Through</text>
     <text x="380" y="70" font-size="15" text-anchor="middle">Steer the ladder from START until one end is on the EXIT mat. Can you do it in {puzzle.key.size} moves?</text>
     <g transform="translate({left.to_fixed(1)} 94) scale({scale.to_fixed(3)})">
-    {floors(plan.rooms)}
-    {drawing.house(plan, named)}
-    <g fill="white" stroke="#b86e00" stroke-width="0.8" stroke-dasharray="2.5 1.5">{placed(plan.start, capsule(plan.length))}</g>
-    <text x="{start.x}" y="{start.y + 2}" font-size="7" font-weight="bold" text-anchor="middle" fill="#b86e00">START</text>
+    {floor_plan(plan, named)}
     </g>
     {cut_outs(plan.length, scale)}
     {rules(plan.length)}
     {drawing.caption(caption)}
+    """
+}
+
+// The tinted house and its START, in the floor's own units.
+pub fn floor_plan(plan: Plan, named: Map<Room, Text>) -> Html {
+  start = middle(plan.start, plan.length)
+  """
+    {floors(plan.rooms)}
+    {drawing.house(plan, named)}
+    <g fill="white" stroke="#b86e00" stroke-width="0.8" stroke-dasharray="2.5 1.5">{placed(plan.start, capsule(plan.length))}</g>
+    <text x="{start.x}" y="{start.y + 2}" font-size="7" font-weight="bold" text-anchor="middle" fill="#b86e00">START</text>
     """
 }
 

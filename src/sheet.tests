@@ -1,5 +1,4 @@
 import ./maker
-import ./puzzle { Plan }
 import ./reading {
   Patch, around, each_between, expect_house, hundredths, in_squares, ladder_patch, ladders, only,
   patch, with_text,

@@ -91,9 +91,13 @@ fn Book.draw_page(self, page: Page) -> Html {
 
 fn Book.plan(self, at: Size) -> Html {
   entry = @entries[at]
+  first_hint = @number_of(:first_hints)
+  second_hint = @number_of(:second_hints(at / second_hints_on_a_page))
+  answer = @number_of(:key(at, 0))
   """
     {sheet.content(entry.puzzle, entry.named, entry.caption())}
     <text x="20" y="42" font-size="18" font-weight="bold">Puzzle {at + 1}</text>
+    <text x="340" y="1008" font-size="13" text-anchor="middle">First hint: page {first_hint}. Second hint: page {second_hint}. Key: page {answer}.</text>
     """
 }
 

@@ -35,14 +35,15 @@ test "every page is SVG at a single page's size, and shows its number" {
   }
 }
 
-test "the plans come first, and each is the single page with its puzzle's number added" {
+test "the plans come first, and each is the single page with its puzzle's and pages' numbers added" {
   set_time_limit(120s)
   Sample { entries, pages, .. } = sample()
   for at, entry in entries {
     single = svg.read(sheet.draw(entry.puzzle, entry.named, entry.caption()))[0].marks
     expect pages[at].size == 1 and pages[at][0].marks[..single.size] == single
-    expect pages[at][0].marks[single.size..].map(mark => mark.text)
-      == ["Puzzle {at + 1}", "Page {at + 1}"]
+    [title, references, foot] = words(pages[at])[single.size..] else panic("expected three lines")
+    expect title == "Puzzle {at + 1}" and foot == "Page {at + 1}"
+    expect references.starts_with("First hint: page 8. Second hint: page {9 + at / 4}. Key: page ")
   }
 }
 
@@ -142,6 +143,18 @@ test "the pictures fit on their pages, clear of each other and of the words" {
     frames = page[1..].map(picture => patch(picture.frame))
     for at, frame in frames {
       expect paper.holds(frame) and not (frames[..at] + texts).any(other => other.overlaps(frame))
+    }
+  }
+}
+
+test "in a full book with long seeds, no words run into each other or off the page" {
+  set_time_limit(120s)
+  entry = Entry(:medium, 4294967295)
+  for page in sample_of(List.filled(30, entry)).pages {
+    texts = page[0].marks.filter(mark => mark.tag == "text" and mark.text != "")
+    boxes = texts.map(text => reading.text_patch(text))
+    for at, box in boxes {
+      expect patch(page[0].frame).holds(box) and not boxes[..at].any(other => other.overlaps(box))
     }
   }
 }

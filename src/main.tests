@@ -197,3 +197,55 @@ test "a book that can't be saved exits with 1, names its file and prints nothing
     expect ran.stderr.contains("ladder-book-2-0-0-seed-7.html")
   })
 }
+
+test "a book prints a line for each puzzle, and then its name" with scenarios {
+  set_time_limit(120s)
+  (options, output) = each(
+    (
+      "--book 3,2,1 --seed 0",
+      """
+        1. easy, seed 2, 23 moves, key on page 10
+        2. easy, seed 0, 25 moves, key on page 11
+        3. easy, seed 1, 30 moves, key on page 12
+        4. medium, seed 0, 43 moves, key on page 14
+        5. medium, seed 1, 54 moves, key on page 15
+        6. hard, seed 0, 69 moves, key on page 17
+        Saved ladder-book-3-2-1-seed-0.html (18 pages).
+        """,
+    ),
+    (
+      "--book 8,0,0 --seed 4294967293",
+      """
+        1. easy, seed 2, 23 moves, key on page 12
+        2. easy, seed 0, 25 moves, key on page 13
+        3. easy, seed 3, 26 moves, key on page 14
+        4. easy, seed 4294967293, 29 moves, key on page 16
+        5. easy, seed 4294967294, 29 moves, key on page 17
+        6. easy, seed 4, 29 moves, key on page 18
+        7. easy, seed 1, 30 moves, key on page 19
+        8. easy, seed 4294967295, 32 moves, key on page 21
+        Saved ladder-book-8-0-0-seed-4294967293.html (22 pages).
+        """,
+    ),
+    (
+      "--book 0,0,1 --seed 57 --out class",
+      """
+        1. hard, seed 57, 100 moves, key on page 4
+        Saved ladder-book-0-0-1-seed-57.html (6 pages).
+        """,
+    ),
+    (
+      "--book 1,0,1 --seed 13",
+      """
+        1. easy, seed 13, 25 moves, key on page 5
+        2. hard, seed 13, 81 moves, key on page 6
+        Saved ladder-book-1-0-1-seed-13.html (7 pages).
+        """,
+    ),
+  )
+  with_tool(() => {
+    write_file("ladder-book-1-0-1-seed-13.html", "an old book\n")
+    ran = run_command(options)
+    expect ran.exit_code == 0 and ran.stdout == "{output}\n" and ran.stderr == ""
+  })
+}

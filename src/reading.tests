@@ -120,6 +120,8 @@ fn letter_width(letter: u8) -> Int {
     ' ' | ',' | '.' => 32
     ':' => 34
     '?' => 54
+    '(' | ')' | '!' => 41
+    '\'' => 28
     else => panic("an unknown letter")
   }
 }

@@ -1,4 +1,4 @@
-import ./reading { around, book_pages, hundredths, in_squares, patch, points, with_text }
+import ./reading { around, book_pages, hundredths, in_squares, patch, points, with_text, words }
 import ./samples
 import ./svg { Mark, Picture, Spot }
 
@@ -15,8 +15,6 @@ fn sample() -> Sample {
   easy = [2, 1, samples.close_turns].map(seed => Entry(:easy, seed))
   sample_of(easy + [Entry(:medium, 0), Entry(:medium, 1), Entry(:hard, 3156), Entry(:hard, 2043)])
 }
-
-fn words(page: [Picture]) -> List<Text> { page[0].marks.map(mark => mark.text) }
 
 // The pages that say that they're this puzzle's key, in order.
 fn Sample.key_pages(self, at: Int) -> List<List<Picture>> {

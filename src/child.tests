@@ -107,10 +107,12 @@ pub fn Board.is_out(self, ends: (Spot, Spot)) -> Bool {
   @mat.distance_to(ends.0) == 0.0 or @mat.distance_to(ends.1) == 0.0
 }
 
+pub fn Board.fewest_moves(self) -> Int? { @fewest_moves_until(ends => @is_out(ends)) }
+
 // Tries every way, a move at a time.
-pub fn Board.fewest_moves(self) -> Int? {
+pub fn Board.fewest_moves_until(self, is_there: fn((Spot, Spot)) -> Bool) -> Int? {
   var seen = Set.of([place_of(@start)]), latest: List<(Spot, Spot)> = [@start], moves = 0
-  while not latest.any(ends => @is_out(ends)) {
+  while not latest.any(ends => is_there(ends)) {
     if latest.is_empty() { return none }
     for ends in replace(edit latest, []).flat_map(ends => @next(ends)) {
       if not seen.has(place_of(ends)) { latest.push(ends) }

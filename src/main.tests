@@ -3,7 +3,7 @@ import codec
 import sha256
 import server/scenarios { main_host, read_file, run_command, write_file }
 import ./child { Board, ends_of, place_of }
-import ./reading { around, in_squares, ladders }
+import ./reading { around, in_squares, ladders, walls, words }
 import ./samples
 import ./svg { Picture }
 
@@ -89,6 +89,22 @@ fn saved_page(name: Str) -> List<Picture> {
   svg.read(read_file("./{name}") else panic("it wasn't saved"))
 }
 
+fn expect_way_out(board: Board, panels: [Picture], fewest: Int) {
+  var ladder = board.start, moves = 0
+  for panel in panels {
+    // A panel begins where the one before it ended, and draws its last position twice.
+    drawn = ladders(in_squares(panel)).map(mark => ends_of(mark))
+    expect place_of(drawn[0]) == place_of(ladder)
+    for next in drawn[1..drawn.size - 1] {
+      expect board.next(ladder).any(ends => place_of(ends) == place_of(next))
+      ladder = next
+      moves += 1
+    }
+  }
+
+  expect board.is_out(ladder) and moves == fewest
+}
+
 test "a child with just the saved pages can follow the key, and finds no shorter way"
     with scenarios {
   set_time_limit(120s)
@@ -103,19 +119,7 @@ test "a child with just the saved pages can follow the key, and finds no shorter
     expect paper.marks.any(mark => mark.text.ends_with("in {fewest} moves?"))
     expect key_pictures[0].marks.any(mark => mark.text.starts_with("The fewest moves: {fewest},"))
 
-    var ladder = board.start, moves = 0
-    for panel in key_pictures[2..] {
-      // A panel begins where the one before it ended, and draws its last position twice.
-      drawn = ladders(in_squares(panel)).map(mark => ends_of(mark))
-      expect place_of(drawn[0]) == place_of(ladder)
-      for next in drawn[1..drawn.size - 1] {
-        expect board.next(ladder).any(ends => place_of(ends) == place_of(next))
-        ladder = next
-        moves += 1
-      }
-    }
-
-    expect board.is_out(ladder) and moves == fewest
+    expect_way_out(board, key_pictures[2..], fewest)
   })
 }
 
@@ -247,5 +251,101 @@ test "a book prints a line for each puzzle, and then its name" with scenarios {
     write_file("ladder-book-1-0-1-seed-13.html", "an old book\n")
     ran = run_command(options)
     expect ran.exit_code == 0 and ran.stdout == "{output}\n" and ran.stderr == ""
+  })
+}
+
+// Each whole number in a line of text.
+fn numbers_in(line: Str) -> List<Int> {
+  line.words().filter_map(word => word.trim_chars(ascii_set(".,:")).to_int())
+}
+
+// The book's pages that a plan sends a child to, by the numbers that are printed on them.
+data BackPages { first_hints: List<Picture>, second_hints: List<Picture>, key: List<List<Picture>> }
+
+fn back_pages(pages: [List<Picture>], plan: [Picture], title: Str) -> BackPages {
+  references = words(plan).first_where(line => line.starts_with("First hint: "))
+    else panic("no pages are given")
+  [first, second, answer] = numbers_in(references).map(number => {
+    pages.find_where(page => words(page).has("Page {number}")) else panic("there's no such page")
+  }) else panic("expected three pages")
+
+  key = pages[answer..].filter(page => words(page).has(title))
+  expect words(pages[first]).has("First Hints") and words(pages[second]).has("Second Hints")
+  expect words(pages[answer]).has("The Key") and key == pages[answer..answer + key.size]
+  BackPages { first_hints: pages[first], second_hints: pages[second], key }
+}
+
+// The lines from a puzzle's title up to the next one.
+fn lines_under(page: [Picture], title: Str) -> List<Text> {
+  lines = words(page)
+  rest = lines[(lines.find(title) else panic("it isn't on that page")) + 1..]
+  copy rest[
+    ..rest.find_where(line => line.starts_with("Puzzle ") or line.starts_with("Page "))
+      else panic("a page ends with its number")
+  ]
+}
+
+// The house that's just below a puzzle's title.
+fn house_under(page: [Picture], title: Str) -> Picture {
+  at = reading.with_text(page[0], title).middle()
+  below = svg.Spot { x: at.x + 20.0, y: at.y + 20.0 }
+  in_squares(
+    page[1..].first_where(house => reading.patch(house.frame).distance_to(below) == 0.0)
+      else panic("it has no house")
+  )
+}
+
+test "a child with just a book finds each puzzle's own hints and key, and no hint misleads"
+    with scenarios {
+  set_time_limit(120s)
+  (counts, seed) = each(("5,1,0", 340), ("1,0,1", 57), ("2,2,0", 15))
+  with_tool(() => {
+    ran = run_command("--book {counts} --seed {seed}")
+    name = "ladder-book-{counts.replace(",", "-")}-seed-{seed}.html"
+    pages = reading.book_pages(read_file("./{name}") else panic("it wasn't saved"))
+    printed = ran.stdout.lines()
+    expect printed.last() == "Saved {name} ({pages.size} pages)."
+
+    for at, line in printed[..printed.size - 1] {
+      (title, paper) = ("Puzzle {at + 1}", in_squares(pages[at][0]))
+      BackPages { first_hints, second_hints, key } = back_pages(pages, pages[at], title)
+      board = Board(paper)
+      fewest = board.fewest_moves() else panic("there's no way out")
+      [number, own_seed, moves, key_page] = numbers_in(line) else panic("expected four numbers")
+      expect number == at + 1 and moves == fewest and pages[key_page - 1] == key[0]
+      expect words(pages[at]).has(title)
+        and words(pages[at]).any(text => text.ends_with("seed {own_seed}"))
+
+      hint = house_under(second_hints, title)
+      pictures = key.flat_map(page => page[1..])
+      expect pictures.all(picture => walls(in_squares(picture)) == walls(paper))
+      expect walls(hint) == walls(paper) and reading.mat(hint) == reading.mat(paper)
+      expect_way_out(board, pictures[1..], fewest)
+
+      // The first hint's rooms are the key's side rooms, and each has the swing of its stop.
+      rooms = lines_under(first_hints, title)
+        .join(" ")
+        .trim_prefix("Turn in the ")
+        .trim_suffix(".")
+        .split_text(", then the ")
+        .map(room => {
+          name_at = around(reading.with_text(paper, room))
+          reading.rooms(paper).first_where(each => each.holds(name_at))
+            else panic("it's in no room")
+        })
+
+      expect Set.of(rooms) == Set.of(reading.side_rooms(key[0]))
+      (stops, lines) = (ladders(hint)[1..], lines_under(second_hints, title))
+      sweeps = hint.marks.filter(mark => mark.get("class") == "sweep")
+      expect stops.size == lines.size == rooms.size
+      for index, stop in stops {
+        ends = ends_of(stop)
+        before = board.fewest_moves_until(other => place_of(other) == place_of(ends))
+          else panic("it can't get there")
+        after = Board { ..board, start: ends }.fewest_moves() else panic("it can't get out")
+        expect numbers_in(lines[index]) == [before, after] and before + after == fewest
+        expect rooms[index].distance_to(sweeps[3 * index].middle()) == 0.0
+      }
+    }
   })
 }

@@ -96,6 +96,8 @@ pub fn in_squares(picture: Picture) -> Picture {
   Picture { frame, marks }
 }
 
+pub fn words(page: [Picture]) -> List<Text> { page[0].marks.map(mark => mark.text) }
+
 pub fn with_text(picture: Picture, text: Str) -> Mark {
   only(picture.marks.filter(mark => mark.text == text))
 }

@@ -10,3 +10,4 @@ for level in easy medium hard; do
 done
 
 "$PROGRAM" --help | grep -q usage
+"$PROGRAM" --help | grep -q -e --book

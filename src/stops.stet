@@ -1,18 +1,81 @@
 // The places on the key that the hints give away: its first swing in each side room.
 import ./floor { Room }
-import ./puzzle { Puzzle }
-import ./search { Step }
+import ./ladder { Pose }
+import ./puzzle { Plan, Puzzle, fits_on_paper }
+import ./search { Step, pose_after }
+
+part proofs/stops
 
 // The moves are counted to and from where the ladder lies just after the swing.
 pub data Stop { room: Room, swing: Step, from_start: Size, to_go: Size }
 
 // They're in the order that the key comes to them.
 pub fn of(puzzle: Puzzle) -> List<Stop> {
+  claim result.size == puzzle.side_rooms.size
+  claim every room in puzzle.side_rooms { result.any(stop => stop.room == room) }
+  claim every at in 1..result.size { result[at - 1].from_start <= result[at].from_start }
+  claim every stop in result {
+    is_first_swing(puzzle, stop) and never_misleads(puzzle, stop)
+  }
+
   puzzle.side_rooms.map(room => stop_in(puzzle, room)).sorted_by(stop => stop.from_start)
 }
 
 fn stop_in(puzzle: Puzzle, room: Room) -> Stop {
+  claim result.room == room and is_first_swing(puzzle, result) and never_misleads(puzzle, result)
+
   at = puzzle.key.find_where(step => step.turns_in(puzzle.plan.length, room))
     else panic("the key turns in every side room")
+  proof splits_the_key(puzzle, at + 1)
   Stop { room, swing: puzzle.key[at], from_start: at + 1, to_go: puzzle.key.size - at - 1 }
+}
+
+pub spec fn is_first_swing(puzzle: Puzzle, stop: Stop) -> Bool {
+  1 <= stop.from_start <= puzzle.key.size
+    and stop.swing == puzzle.key[stop.from_start - 1]
+    and stop.swing.turns_in(puzzle.plan.length, stop.room)
+    and every at in 0..stop.from_start - 1 {
+      not puzzle.key[at].turns_in(puzzle.plan.length, stop.room)
+    }
+}
+
+pub spec fn never_misleads(puzzle: Puzzle, stop: Stop) -> Bool {
+  is_fewest_to(puzzle.plan, stop.swing.to, stop.from_start)
+    and is_fewest_out(puzzle.plan, stop.swing.to, stop.to_go)
+    and stop.from_start + stop.to_go == puzzle.key.size
+}
+
+// Whether a child can get the ladder there from the start in so many moves, and no fewer.
+spec fn is_fewest_to(plan: Plan, pose: Pose, moves: Int) -> Bool {
+  (any route: List<Step> { leads_to(plan, pose, route) and route.size == moves })
+    and every route: List<Step> {
+      if leads_to(plan, pose, route) { moves <= route.size }
+    }
+}
+
+// The same, for getting from there to the mat.
+spec fn is_fewest_out(plan: Plan, pose: Pose, moves: Int) -> Bool {
+  (any route: List<Step> { leads_out(plan, pose, route) and route.size == moves })
+    and every route: List<Step> {
+      if leads_out(plan, pose, route) { moves <= route.size }
+    }
+}
+
+spec fn leads_to(plan: Plan, pose: Pose, route: [Step]) -> Bool {
+  is_steered(plan, plan.start, route) and pose_after(plan.start, route, route.size) == pose
+}
+
+spec fn leads_out(plan: Plan, from: Pose, route: [Step]) -> Bool {
+  is_steered(plan, from, route)
+    and pose_after(from, route, route.size).has_end_on(plan.length, plan.mat.x, plan.mat.y)
+}
+
+// Whether the paper ladder can make these moves, one after another.
+spec fn is_steered(plan: Plan, from: Pose, route: [Step]) -> Bool {
+  every at in 0..route.size {
+    step = route[at]
+    step.from == pose_after(from, route, at)
+      and step.from.after(plan.length, step.move) == step.to
+      and fits_on_paper(plan, step.from, step.move)
+  }
 }

@@ -1,16 +1,17 @@
 #!/bin/sh
-# Makes the largest book with the built program, $PROGRAM, and has Chromium print it. It runs in an
-# empty folder.
+# Makes a book of 30 puzzles with the built program, $PROGRAM, and has Chromium print it. It runs in
+# an empty folder. slow/largest.sh passes it other counts.
 set -eu
 
-"$PROGRAM" --book 0,0,30 --seed 4294967290 --out class >printed
-book=ladder-book-0-0-30-seed-4294967290.html
+counts=${1:-22,6,2}
+"$PROGRAM" --book "$counts" --seed 4294967290 --out class >printed
+book=ladder-book-$(echo "$counts" | tr , -)-seed-4294967290.html
 pages=$(sed -n "31s/^Saved $book (\([0-9]*\) pages)\.\$/\1/p" printed)
 test "$(ls -A class)" = "$book"
 test "$(grep -c '^<svg xmlns' "class/$book")" = "$pages"
 
 if ! command -v chromium >/dev/null; then
-  echo "there's no Chromium to print with" >"$SKIP_FILE"
+  echo "there's no Chromium to print with" >"${SKIP_FILE:-/dev/stderr}"
   exit 0
 fi
 

@@ -34,5 +34,6 @@
 - A book is saved before any line is printed. If it can't be, the error names its file, even when it's the folder that couldn't be made.
 - A browser prints one sheet for each page of a book, on A4 or US Letter, with none blank or cut off. Every page shows its number, from 1, and every page of a key names its puzzle.
 - First hints, and a book's positions under 100, print at 9 points or more. Longer numbers are smaller, and stay clear of their discs' rims.
-- A second hint shows the house as the plan does, with START, and no trail or move but its stops.
+- A first hint goes on to another line after every four rooms.
+- A second hint shows the house as the plan does, with START, and no trail or move but its stops. A stop at the first move reads "1 move from START".
 - A stop's letter is on the middle of its ladder. Where stops are close, it moves along that ladder until it's clear of the other ladders and letters.

@@ -5,8 +5,9 @@ Makes mazes for a long, rigid ladder. A child cuts out the paper ladder and stee
     stet build                                     # writes tmp/main
     tmp/main                                       # a random medium puzzle, in this folder
     tmp/main --level easy --seed 7 --out puzzles   # the same puzzle every time
+    tmp/main --book 3,2,1                          # a book of six, with hints and keys
 
-Each run saves two SVG pages, which fit on A4 or US Letter. Open them in a browser to print them.
+Without `--book`, each run saves two SVG pages, which fit on A4 or US Letter. Open them in a browser to print them.
 
 - `ladder-easy-7-plan.svg` has the floor plan, the rules, and ladders to cut out at the plan's scale.
 - `ladder-easy-7-key.svg` has a map of the route, and then the route in stages, with every position numbered and the area of every swing shaded.
@@ -19,6 +20,22 @@ Each run saves two SVG pages, which fit on A4 or US Letter. Open them in a brows
 
 It exits with 2 for a wrong option, and with 1 if it can't save. Pages of the same level and seed are replaced.
 
+## Books
+`--book 3,2,1` makes a book of 3 easy, 2 medium and 1 hard puzzle. It takes three whole numbers that total 1 to 30, and can't be used with `--level`. `--seed` and `--out` work as above.
+
+    $ tmp/main --book 0,0,1 --seed 57
+    1. hard, seed 57, 100 moves, key on page 4
+    Saved ladder-book-0-0-1-seed-57.html (6 pages).
+
+The book is one HTML file, which replaces any of the same name. Open it in a browser, and print it on A4 or US Letter. **Print on one side only,** since the ladders get cut out. It has, in order:
+
+1. **Plans,** one to a page. Each gives the pages of its two hints and its key.
+2. **First hints,** all on one page. Each names the side rooms to turn in, in order.
+3. **Second hints,** four to a page. Each shows a lettered stop for each side room: the key's first swing there, with the moves from START and the moves to go.
+4. **Keys,** with six panels on the first page and nine on each further one, so the numbers are large enough to read.
+
+Each level takes the book's seed and those that follow, with 0 after 4294967295. A puzzle is the same one that its level and seed give alone, and a book takes about as long as its puzzles would. They go from easy to hard, and within a level from the fewest moves to the most.
+
 ## What's proved
 - The moves are a slide of one square and a quarter turn about either end, and no others. (`moves_are_slides_and_turns` in src/ladder.stet)
 - In an allowed move, no point of the ladder touches a wall or a pillar, even partway through a swing. A move is refused only if some point would. This counts the ladder's width and the walls' thickness. (`never_touches` and `has_room_just_if_it_fits`, in the same file)
@@ -26,8 +43,9 @@ It exits with 2 for a wrong option, and with 1 if it can't save. Pages of the sa
 - Every puzzle has a side room, and every way out has a swing whose middle is inside each one. (`key_cannot_be_beaten`, the claims on `Puzzle`, and `turns_in` and `turning_enters` in src/search.stet)
 - Whichever square of START a walker sets out from, no shortest walk from there to the mat enters a side room, however many tie. The key's own walk is a shortest one from the left end. (`is_avoided` and `is_shortest_walk`, in the claims on `Puzzle`)
 - A side room has at least one square's length of wall between it and each room that it opens onto. A pillar doesn't count. (`is_walled`, in the claims on `Puzzle`)
+- Each side room has one stop, at the key's first swing in it, and the stops are in the key's order. The ladder can reach a stop from the start in the stop's number of moves and no fewer, and get out from there in its moves to go and no fewer. The two add up to the key's count. (the claims on `of` in src/stops.stet)
 
-The proofs stop at the puzzle in memory, and say nothing of the pages. They take the sizes of the ladder, walls and pillars, and where each room is, from the code. They also take as given that a slide covers a rectangle and a swing a quarter disc, each grown by half the ladder's width.
+The proofs stop at the puzzle and its stops in memory, and say nothing of the pages. They take the sizes of the ladder, walls and pillars, and where each room is, from the code. They also take as given that a slide covers a rectangle and a swing a quarter disc, each grown by half the ladder's width.
 
 ## What's checked on every run
 - The ladder starts inside the house, and the mat is just outside the only gap in its outer walls. The proofs about the key rely on this, and the program panics if it's false.
@@ -43,6 +61,12 @@ The proofs stop at the puzzle in memory, and say nothing of the pages. They take
 - Side rooms are dead ends, so the ladder has to come back out, and a walker can reach every free square.
 - The maker finishes, and a seed gives the same puzzle each time.
 - The pages are saved in the folder after `--out`, even if it's reached by a link.
+- A single puzzle's output and pages are what they were before there were books, byte for byte, for four puzzles.
+- A book has the right puzzles in the right order. Its plans, maps, summaries and panels are those of the single pages, for seven puzzles, including the two hard ones above.
+- Every page number leads to the right page, every hint and key shows its own house, and the printed hints don't mislead. For three books, a solver that's given only the saved file follows each plan's page numbers, then searches to and from each stop, and follows the key.
+- A second hint draws the right swings and letters, for 102 puzzles. However two stops' ladders lie, each letter is clear of the other letter and ladder.
+- First hints and positions under 100 are 9 points or more, longer numbers clear their discs' rims, and a page's headings and lines don't run into each other. This goes by the letter widths of DejaVu Sans. 30 first hints fit with up to eight side rooms each, and the most seen in a puzzle is four.
+- Chromium prints one sheet for each page of a book of 30, on A4 and on US Letter. No other browser is tried. slow/largest.sh, which the gate doesn't run, does the same for 30 hard puzzles.
 
 ## The code
 | In src/ | What it has |
@@ -51,6 +75,8 @@ The proofs stop at the puzzle in memory, and say nothing of the pages. They take
 | search | The fewest moves, for a ladder or a walker |
 | puzzle | The rule for keeping a plan |
 | house, maker | Rooms and doorways, and then the walls and pillars that force the turns |
-| drawing, sheet, stages, key | The two pages |
+| drawing, sheet, stages, key | The plan and the key |
+| stops | The key's first swing in each side room |
+| lineup, hints, book | A book's puzzles, its pages of hints, and the order and numbers of its pages |
 | proofs/ | Lemmas |
 | svg.tests, reading.tests, child.tests | For tests: where a page's shapes land, what they should measure, and a solver and a walker that see only the page |

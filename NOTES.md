@@ -1,6 +1,7 @@
 # Notes
 
 ## Open questions about the spec
+- **Can medium and hard puzzles share a box of ladders?** The ticket for `--two-sided` asks for one box for each length, and both ladders are 4 squares long. But a hard plan has smaller squares, so its ladder prints 34 mm long, and a medium one 43 mm. Either would be wrong on the other's plan, against rules 2 and 7. So a book that has both levels gives each a box and a printed line, medium first. They could share one if medium plans were shrunk to the hard ones' scale.
 - **May the ladder slide sideways?** The spec doesn't limit a slide's direction, so it may go left, right, up or down, whichever way it lies.
 - **Does the ladder have a front?** The spec gives it none, so either end may go through the exit. To "turn around" is to swing, and come back out facing another way.
 - **What if the ladder needs a room, but only to pass through?** That plan isn't kept. The spec also has the ladder turn in side rooms, so a room counts only if it must turn there.
@@ -17,6 +18,7 @@
 8. A hint never misleads. The ladder can reach each stop from START in the moves stated and no fewer, and get out from there in the moves stated and no fewer. The two add up to the key's count.
 9. In a book, every hint and key shows its own puzzle's house, and every page number leads to the right page.
 10. Every rule of a single puzzle holds for each puzzle in a book, as printed.
+11. In a two-sided book, cutting out a ladder never cuts into a plan, hint or key.
 
 ## Other rules
 - A room that fails rule 5 or 6 isn't a side room, even if the ladder has to turn in it. It doesn't count toward the level's least number, and the key doesn't tint it or name it as one.
@@ -31,8 +33,11 @@
 - No wall, pillar or START covers a room's name. It's smaller if it has only one square's width, and left out if the room has no free square.
 - A book's counts are written in digits alone, with no sign or space. Its file's name drops any leading zeros.
 - `--level` beside `--book` is refused with an error that names `--book`, even if there's no such level.
+- `--two-sided` without `--book` is refused with an error that names `--two-sided`, whatever else is wrong.
 - A book is saved before any line is printed. If it can't be, the error names its file, even when it's the folder that couldn't be made.
-- A browser prints one sheet for each page of a book, on A4 or US Letter, with none blank or cut off. Every page shows its number, from 1, and every page of a key names its puzzle.
+- A browser prints one side of a sheet for each page of a book, on A4 or US Letter, with none added or cut off. Every page shows its number, from 1, and every page of a key names its puzzle.
+- Boxes of ladders go shorter first by squares, and not by millimeters, which is also the puzzles' order.
+- A two-sided book's plan has no dashed box, so nothing on it looks as if it's to be cut.
 - First hints, and a book's positions under 100, print at 9 points or more. Longer numbers are smaller, and stay clear of their discs' rims.
 - A first hint goes on to another line after every four rooms.
 - A second hint shows the house as the plan does, with START, and no trail or move but its stops. A stop at the first move reads "1 move from START".

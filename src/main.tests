@@ -160,6 +160,22 @@ test "a book is one file, which replaces an old one" with scenarios {
   })
 }
 
+// These hashes are from before there were two-sided books.
+test "a one-sided book stays the same, byte for byte" with scenarios {
+  set_time_limit(120s)
+  (counts, seed, hash) = each(
+    ("3,2,1", 0, "1740fabede46196cca2e8401bd100dbb"),
+    ("8,0,0", 4294967293, "80756bdba6815935bde1f1a68d740d6a"),
+    ("0,2,0", 5, "6c26825a8e278b3a3afbf85ebd23317c"),
+  )
+  with_tool(() => {
+    expect run_command("--book {counts} --seed {seed}").exit_code == 0
+    book = read_file("./ladder-book-{counts.replace(",", "-")}-seed-{seed}.html")
+      else panic("it wasn't saved")
+    expect codec.hex(sha256.sha256(book)).starts_with(hash)
+  })
+}
+
 test "a seed that's picked at random makes the same book again" with scenarios {
   with_tool(() => {
     ran = run_command("--book 2,0,0")

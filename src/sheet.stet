@@ -9,11 +9,30 @@ pub fn draw(puzzle: Puzzle, named: Map<Room, Text>, caption: Str) -> Text {
   page("Carry the Ladder Through: {caption}", content(puzzle, named, caption))
 }
 
+// A ladder as it's printed. A larger house has smaller squares, so a length alone doesn't say which
+// plans it fits.
+pub data PaperLadder { length: Length, house_size: Int }
+
+pub fn ladder_for(plan: Plan) -> PaperLadder {
+  PaperLadder { length: plan.length, house_size: max(plan.floor.width, plan.floor.height) }
+}
+
+// This is the plan's scale too, so the ladder fits it however the pages are printed. The mat takes
+// up one more square, on the right or at the bottom.
+fn PaperLadder.scale(self) -> F64 { 720.0 / F64((@house_size + 1) * square_size) }
+
+// Draws it with its middle at (x, y).
+pub fn PaperLadder.draw(self, x: Int, y: Int) -> Html {
+  left = F64(x) - @scale() * F64((@length - 1) * square_size) / 2.0
+  """
+    <g transform="translate({left.to_fixed(1)} {y}) scale({@scale().to_fixed(3)})">{wooden_ladder(@length)}</g>
+    """
+}
+
 pub fn content(puzzle: Puzzle, named: Map<Room, Text>, caption: Str) -> Html {
   plan = puzzle.plan
-
-  // The mat takes up one more square, on the right or at the bottom.
-  scale = 720.0 / F64((max(plan.floor.width, plan.floor.height) + 1) * square_size)
+  ladder = ladder_for(plan)
+  scale = ladder.scale()
   left = (F64(page_width) - scale * F64(max(plan.floor.width, plan.mat.x + 1) * square_size)) / 2.0
   """
     <text x="380" y="42" font-size="32" font-weight="bold" text-anchor="middle">Carry the Ladder Through</text>
@@ -21,7 +40,7 @@ pub fn content(puzzle: Puzzle, named: Map<Room, Text>, caption: Str) -> Html {
     <g transform="translate({left.to_fixed(1)} 94) scale({scale.to_fixed(3)})">
     {floor_plan(plan, named)}
     </g>
-    {cut_outs(plan.length, scale)}
+    {cut_outs(ladder)}
     {rules(plan.length)}
     {drawing.caption(caption)}
     """
@@ -59,13 +78,8 @@ fn touches(a: Room, b: Room) -> Bool {
   a.left <= b.right and b.left <= a.right and a.top <= b.bottom and b.top <= a.bottom
 }
 
-// These have the plan's own scale, so they fit it however the page is printed.
-fn cut_outs(length: Length, scale: F64) -> Html {
-  left = 135.0 - scale * F64((length - 1) * square_size) / 2.0
-  ladders: List<Html> = [890, 952].map(y => """
-    <g transform="translate({left.to_fixed(1)} {y}) scale({scale.to_fixed(3)})">{wooden_ladder(length)}</g>
-    """)
-
+fn cut_outs(ladder: PaperLadder) -> Html {
+  ladders = [890, 952].map(y => ladder.draw(135, y))
   """
     <rect x="20" y="826" width="230" height="166" rx="10" fill="none" stroke="{ink}" stroke-dasharray="7 5"/>
     <text x="135" y="850" font-size="12" font-weight="bold" text-anchor="middle">Cut out a ladder (and a spare)</text>

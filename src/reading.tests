@@ -178,6 +178,16 @@ pub fn ladders(picture: Picture) -> List<Mark> {
   )
 }
 
+// The dashed lines around ladders to cut out.
+pub fn dashed_boxes(picture: Picture) -> List<Patch> {
+  dashed = picture.marks.filter(mark => mark.tag == "rect" and mark.get("stroke-dasharray") != "")
+  dashed.filter(mark => mark.get("fill") == "none").map(mark => around(mark))
+}
+
+pub fn marks_in(picture: Picture, box: Patch) -> List<Mark> {
+  picture.marks.filter(mark => box.grown(-1).holds(around(mark)))
+}
+
 // The rooms' floors, which are painted before the grid.
 pub fn rooms(picture: Picture) -> List<Patch> {
   under = picture.marks[..picture.marks.find(grid(picture)) else panic("there's a grid")]

@@ -1,0 +1,75 @@
+import ./maker { Level }
+import ./reading { around, dashed_boxes, marks_in, patch, text_patch, with_text }
+import ./svg { Mark, Picture }
+
+// So many easy, medium and hard puzzles. A level's seed makes no difference to its ladder.
+fn entries_of(counts: [Int]) -> List<Entry> {
+  Level.all.flat_map(level => {
+    count = counts[Int(level)]
+    if count == 0 { List<Entry>() } else { List.filled(count, Entry(level, 13)) }
+  })
+}
+
+fn page_of(entries: [Entry]) -> Picture { svg.read(drawing.page("", draw(entries)))[0] }
+
+test "each level that a book has gets a box, which is headed by its puzzles" {
+  set_time_limit(120s)
+  (counts, headings): (List<Int>, List<Text>) = each(
+    ([1, 0, 0], ["Puzzle 1"]),
+    ([30, 0, 0], ["Puzzles 1 to 30"]),
+    ([0, 2, 0], ["Puzzles 1 to 2"]),
+    ([3, 1, 0], ["Puzzles 1 to 3", "Puzzle 4"]),
+    ([1, 0, 2], ["Puzzle 1", "Puzzles 2 to 3"]),
+    ([0, 1, 1], ["Puzzle 1", "Puzzle 2"]),
+    ([10, 10, 10], ["Puzzles 1 to 10", "Puzzles 11 to 20", "Puzzles 21 to 30"]),
+  )
+  page = page_of(entries_of(counts))
+  texts = dashed_boxes(page).flat_map(box => marks_in(page, box).filter(mark => mark.tag == "text"))
+  expect texts.map(mark => mark.text) == headings
+}
+
+// How each ladder in a box looks, wherever it lies. A ladder's marks are its body, holes and dots.
+fn looks(marks: [Mark]) -> List<List<(Text, Text, List<(Int, Int)>)>> {
+  marks.filter(mark => mark.tag != "text").chunks(4).map(ladder => {
+    corner = ladder[0].lines[0][0]
+    ladder.map(mark => {
+      spots = mark.lines.flat_map(line => line)
+      outline =
+        spots.map(at => reading.rounded(svg.Spot { x: at.x - corner.x, y: at.y - corner.y }))
+      (mark.get("fill"), mark.get("stroke"), outline)
+    })
+  })
+}
+
+test "a box has six ladders, of just the size and look of those on its puzzle's single page" {
+  set_time_limit(120s)
+  entries = entries_of([1, 1, 1])
+  page = page_of(entries)
+  expect dashed_boxes(page).size == 3
+  for at, box in dashed_boxes(page) {
+    single = svg.read(sheet.draw(entries[at].puzzle, entries[at].named, ""))[0]
+    ladder = looks(marks_in(single, dashed_boxes(single)[0]))[0]
+    expect looks(marks_in(page, box)) == List.filled(6, ladder)
+  }
+}
+
+test "three boxes fit on the page, and scissors have 5 mm around each box and each ladder" {
+  set_time_limit(120s)
+  page = page_of(entries_of([10, 10, 10]))
+  room = 5 * 4 * 100
+  boxes = dashed_boxes(page)
+  title = text_patch(with_text(page, "Ladders to Cut Out"))
+  for at, box in boxes {
+    expect patch(page.frame).holds(box.grown(room))
+    expect not (boxes[..at] + [title]).any(other => other.overlaps(box.grown(room)))
+
+    inside = Picture { ..page, marks: marks_in(page, box) }
+    heading = text_patch(reading.only(inside.marks.filter(mark => mark.tag == "text")))
+    ladders = reading.ladders(inside).map(ladder => around(ladder))
+    expect ladders.size == 6 and box.holds(heading)
+    for index, ladder in ladders {
+      expect box.holds(ladder.grown(room))
+      expect not (ladders[..index] + [heading]).any(other => other.overlaps(ladder.grown(room)))
+    }
+  }
+}

@@ -1,5 +1,6 @@
 // Many puzzles in one file to print.
 import markup
+import ./boxes
 import ./drawing
 import ./hints { second_hints_on_a_page }
 import ./key
@@ -12,10 +13,12 @@ type Page =
   | first_hints
   | second_hints(part: Size)
   | key(puzzle: Size, part: Size)
+  | blank
+  | ladders
 
-pub type Book { entries: List<Entry>, pages: List<Page> }
+pub type Book { entries: List<Entry>, pages: List<Page>, is_two_sided: Bool }
 
-pub fn Book.new(take entries: List<Entry>) -> Book {
+pub fn Book.new(take entries: List<Entry>, is_two_sided: Bool = false) -> Book {
   var pages = List.filled_by(entries.size, at => Page.plan(at))
   pages.push(:first_hints)
   for part in 0..entries.size.ceil_div(second_hints_on_a_page) { pages.push(:second_hints(part)) }
@@ -23,7 +26,14 @@ pub fn Book.new(take entries: List<Entry>) -> Book {
     for part in 0..key.paginate(entry.puzzle).size { pages.push(:key(at, part)) }
   }
 
-  Book { entries, pages }
+  if is_two_sided { add_ladders(edit pages) }
+  Book { entries, pages, is_two_sided }
+}
+
+// They go on the front of a new sheet, whose back is empty.
+fn add_ladders(edit pages: List<Page>) {
+  if pages.size % 2 == 1 { pages.push(:blank) }
+  pages.push(:ladders)
 }
 
 pub fn Book.page_count(self) -> Size { @pages.size }
@@ -33,13 +43,25 @@ fn Book.number_of(self, page: Page) -> Int {
   (@pages.find(page) else panic("the book has no such page")) + 1
 }
 
-// A line for each puzzle, for whoever prints the book.
+fn Book.ladders_page(self) -> Int? {
+  if @is_two_sided { @number_of(:ladders) } else { none }
+}
+
+// A line for each puzzle and each box of ladders, for whoever prints the book.
 pub fn Book.contents(self) -> List<Text> {
-  List.filled_by(@entries.size, at => {
+  var lines = List.filled_by(@entries.size, at => {
     Entry { level, seed, puzzle, .. } = @entries[at]
     page = @number_of(:key(at, 0))
     "{at + 1}. {level.name}, seed {seed}, {puzzle.key.size} moves, key on page {page}"
   })
+
+  if @ladders_page() is some(page) {
+    for box in boxes.of(@entries) {
+      lines.push("Ladders for {box.heading().lower_ascii()} are on page {page}.")
+    }
+  }
+
+  lines
 }
 
 // The margins leave a little more than a page's size, on A4 and on US Letter.
@@ -71,6 +93,9 @@ pub fn Book.draw(self) -> Text {
   html.into_text()
 }
 
+const left_blank: Html =
+  `<text x="380" y="508" font-size="15" text-anchor="middle">This page is left blank.</text>`
+
 fn Book.draw_page(self, page: Page) -> Html {
   number = @number_of(page)
   content = match page {
@@ -78,6 +103,8 @@ fn Book.draw_page(self, page: Page) -> Html {
     :first_hints => hints.first(@entries)
     :second_hints(part) => hints.second(@entries, part)
     :key(at, part) => @key(at, part)
+    :blank => left_blank
+    :ladders => boxes.draw(@entries)
   }
 
   drawing.page_element(
@@ -95,7 +122,7 @@ fn Book.plan(self, at: Size) -> Html {
   second_hint = @number_of(:second_hints(at / second_hints_on_a_page))
   answer = @number_of(:key(at, 0))
   """
-    {sheet.content(entry.puzzle, entry.named, entry.caption())}
+    {sheet.content(entry.puzzle, entry.named, entry.caption(), @ladders_page())}
     <text x="20" y="42" font-size="18" font-weight="bold">Puzzle {at + 1}</text>
     <text x="340" y="1008" font-size="13" text-anchor="middle">First hint: page {first_hint}. Second hint: page {second_hint}. Key: page {answer}.</text>
     """

@@ -1,3 +1,4 @@
+import ./maker
 import ./reading { around, book_pages, hundredths, in_squares, patch, points, with_text, words }
 import ./samples
 import ./svg { Mark, Picture, Spot }
@@ -5,8 +6,8 @@ import ./svg { Mark, Picture, Spot }
 // A book, and each of its pages as read back.
 data Sample { entries: List<Entry>, html: Text, pages: List<List<Picture>> }
 
-fn sample_of(entries: List<Entry>) -> Sample {
-  html = Book(entries).draw()
+fn sample_of(entries: List<Entry>, is_two_sided: Bool = false) -> Sample {
+  html = Book(entries, is_two_sided).draw()
   Sample { entries, html, pages: book_pages(html) }
 }
 
@@ -148,11 +149,44 @@ test "the pictures fit on their pages, clear of each other and of the words" {
 test "in a full book with long seeds, no words run into each other or off the page" {
   set_time_limit(120s)
   entry = Entry(:medium, 4294967295)
-  for page in sample_of(List.filled(30, entry)).pages {
+  for page in sample_of(List.filled(30, entry), is_two_sided: each(false, true)).pages {
     texts = page[0].marks.filter(mark => mark.tag == "text" and mark.text != "")
     boxes = texts.map(text => reading.text_patch(text))
     for at, box in boxes {
       expect patch(page[0].frame).holds(box) and not boxes[..at].any(other => other.overlaps(box))
     }
+  }
+}
+
+test "a two-sided book has the one-sided book's pages, and then a sheet of ladders" {
+  // Easy seed 2 has a key of one page, and seed 1 of two.
+  (seeds, one_sided_pages, ladders_page): (List<u32>, Int, Int) =
+    each(([2], 4, 5), ([1], 5, 7), ([2, 2], 6, 7), ([2, 1], 7, 9), ([2, 2, 2, 2, 2], 13, 15))
+  entries = seeds.map(seed => Entry(:easy, seed))
+  (before, after) = (sample_of(entries).pages, sample_of(entries, is_two_sided: true).pages)
+  expect before.size == one_sided_pages and after.size == ladders_page
+  expect after[entries.size..before.size] == before[entries.size..]
+
+  for page in after[before.size..after.size - 1] {
+    // Its first mark is the white paper.
+    expect page.size == 1
+      and words(page) == ["", "This page is left blank.", "Page {ladders_page - 1}"]
+  }
+
+  last = words(after[after.size - 1])
+  expect last[1] == "Ladders to Cut Out" and last.last() == "Page {ladders_page}"
+}
+
+test "a two-sided plan says where its ladder is, in place of the box, and is otherwise the same" {
+  set_time_limit(120s)
+  entries = maker.Level.all.map(level => Entry(level, 13))
+  (before, after) = (sample_of(entries).pages, sample_of(entries, is_two_sided: true).pages)
+  for at in 0..entries.size {
+    (was, now) = (before[at][0], after[at][0])
+    [box] = reading.dashed_boxes(was) else panic("expected one box")
+    note = with_text(now, "Your ladder is on page {after.size}.")
+    expect box.holds(reading.text_patch(note))
+    expect now.marks.filter(mark => mark != note)
+      == was.marks.filter(mark => not box.holds(around(mark)))
   }
 }

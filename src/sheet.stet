@@ -29,7 +29,13 @@ pub fn PaperLadder.draw(self, x: Int, y: Int) -> Html {
     """
 }
 
-pub fn content(puzzle: Puzzle, named: Map<Room, Text>, caption: Str) -> Html {
+// The ladders to cut out are on the same page, unless they have a `ladders_page` of their own.
+pub fn content(
+  puzzle: Puzzle,
+  named: Map<Room, Text>,
+  caption: Str,
+  ladders_page: Int? = none,
+) -> Html {
   plan = puzzle.plan
   ladder = ladder_for(plan)
   scale = ladder.scale()
@@ -40,7 +46,7 @@ pub fn content(puzzle: Puzzle, named: Map<Room, Text>, caption: Str) -> Html {
     <g transform="translate({left.to_fixed(1)} 94) scale({scale.to_fixed(3)})">
     {floor_plan(plan, named)}
     </g>
-    {cut_outs(ladder)}
+    {if ladders_page is some(number) { where_to_find(number) } else { cut_outs(ladder) }}
     {rules(plan.length)}
     {drawing.caption(caption)}
     """
@@ -84,6 +90,12 @@ fn cut_outs(ladder: PaperLadder) -> Html {
     <rect x="20" y="826" width="230" height="166" rx="10" fill="none" stroke="{ink}" stroke-dasharray="7 5"/>
     <text x="135" y="850" font-size="12" font-weight="bold" text-anchor="middle">Cut out a ladder (and a spare)</text>
     {ladders}
+    """
+}
+
+fn where_to_find(ladders_page: Int) -> Html {
+  """
+    <text x="135" y="913" font-size="14" font-weight="bold" text-anchor="middle">Your ladder is on page {ladders_page}.</text>
     """
 }
 

@@ -8,26 +8,37 @@ import ./sheet
 
 // Makes a maze for a paper ladder, and saves it and its key as SVG pages to print.
 // With --book, it saves one HTML file of many mazes, with hints and keys at the back.
+// Print a book on one side only, unless it's made with --two-sided.
 data Options {
-  level: Level?,   // how large a house, and how many side rooms; medium if it's left out
-  book: Counts?,   // how many easy, medium and hard puzzles, as in 3,2,1; 1 to 30 in all
-  seed: u32?,      // which puzzle to make, or a book's first; a random one if it's left out
-  out: cli.File?,  // the folder to save in; this one if it's left out
+  level: Level?,    // how large a house, and how many side rooms; medium if it's left out
+  book: Counts?,    // how many easy, medium and hard puzzles, as in 3,2,1; 1 to 30 in all
+  two_sided: Bool,  // with --book, put the ladders on a last sheet, to print on both sides
+  seed: u32?,       // which puzzle to make, or a book's first; a random one if it's left out
+  out: cli.File?,   // the folder to save in; this one if it's left out
 }
 
 Options is cli.Cli {
-  level as "-l --level", book as "--book E,M,H", seed as "-s --seed", out as "-o --out FOLDER"
+  level as "-l --level",
+  book as "--book E,M,H",
+  two_sided as "--two-sided",
+  seed as "-s --seed",
+  out as "-o --out FOLDER"
 }
 
 // A book has its own levels. So any --level beside it gets that answer, even a misspelled one.
+// In the same way, --two-sided without a book is refused ahead of any other mistake.
 fn read_options() -> Options {
   clash = cli.invalid("ladder", "--level can't be used with --book")
+  needs_book = cli.invalid("ladder", "--two-sided can only be used with --book")
   options = cli.read<Options>("ladder") catch e {
     has_book = Env.args().any(word => word == "--book" or word.starts_with("--book="))
+    is_two_sided = Env.args().any(word => word == "--two-sided")
+    if is_two_sided and not has_book and e.reason != :help { fail needs_book }
     fail if has_book and "{e.name}" is "-l" | "--level" { clash } else { e }
   }
 
   if options.book is not none and options.level is not none { fail clash }
+  if options.two_sided and options.book is none { fail needs_book }
   options
 }
 
@@ -45,10 +56,10 @@ fn save_puzzle(folder: Path, level: Level, seed: u32) {
   Console.print("Saved {stem}-plan.svg and {stem}-key.svg ({puzzle.key.size} moves).")
 }
 
-fn save_book(folder: Path, name: Str, counts: Counts, seed: u32) {
+fn save_book(folder: Path, name: Str, counts: Counts, seed: u32, is_two_sided: Bool) {
   io.make_folders(folder)
 
-  book = Book(lineup.choose(counts, seed))
+  book = Book(lineup.choose(counts, seed), is_two_sided)
   io.save("{folder}/{name}", book.draw())
   for line in book.contents() { Console.print(line) }
   Console.print("Saved {name} ({book.page_count()} pages).")
@@ -59,8 +70,9 @@ fn main() -> u8 {
   folder: Path = options.out?.path() else "."
   seed = options.seed else u32(Random.below(random_seeds))
   if options.book is some(counts) {
-    name = "ladder-book-{counts.easy}-{counts.medium}-{counts.hard}-seed-{seed}.html"
-    save_book(folder, name, counts, seed) catch e {
+    ending = if options.two_sided { "-two-sided" } else { "" }
+    name = "ladder-book-{counts.easy}-{counts.medium}-{counts.hard}-seed-{seed}{ending}.html"
+    save_book(folder, name, counts, seed, options.two_sided) catch e {
       return io.report(1, "ladder: can't save {name}: {e}")
     }
   } else {

@@ -199,6 +199,8 @@ test "wrong counts, or any level beside them, exit with 2, name --book and make 
     "--book=1,0,0 -lexpert",
     "--book 1,0,0 --level",
     "--level --book 1,0,0",
+    "--two-sided --book 0,0,0",
+    "--two-sided --book 1,0,0 --level easy",
   )
   with_tool(() => {
     before = file_names()
@@ -267,6 +269,134 @@ test "a book prints a line for each puzzle, and then its name" with scenarios {
     write_file("ladder-book-1-0-1-seed-13.html", "an old book\n")
     ran = run_command(options)
     expect ran.exit_code == 0 and ran.stdout == "{output}\n" and ran.stderr == ""
+  })
+}
+
+test "a two-sided book also prints a line for each box of ladders" with scenarios {
+  set_time_limit(120s)
+  (options, output) = each(
+    (
+      "--book 3,2,0 --seed 0 --two-sided",
+      """
+        1. easy, seed 2, 23 moves, key on page 9
+        2. easy, seed 0, 25 moves, key on page 10
+        3. easy, seed 1, 30 moves, key on page 11
+        4. medium, seed 0, 43 moves, key on page 13
+        5. medium, seed 1, 54 moves, key on page 14
+        Ladders for puzzles 1 to 3 are on page 17.
+        Ladders for puzzles 4 to 5 are on page 17.
+        Saved ladder-book-3-2-0-seed-0-two-sided.html (17 pages).
+        """,
+    ),
+    (
+      "--book 1,0,1 --seed 13 --two-sided",
+      """
+        1. easy, seed 13, 25 moves, key on page 5
+        2. hard, seed 13, 81 moves, key on page 6
+        Ladders for puzzle 1 are on page 9.
+        Ladders for puzzle 2 are on page 9.
+        Saved ladder-book-1-0-1-seed-13-two-sided.html (9 pages).
+        """,
+    ),
+    (
+      "--book 0,0,1 --seed 57 --two-sided --out class",
+      """
+        1. hard, seed 57, 100 moves, key on page 4
+        Ladders for puzzle 1 are on page 7.
+        Saved ladder-book-0-0-1-seed-57-two-sided.html (7 pages).
+        """,
+    ),
+    (
+      "--book 8,0,0 --seed 4294967293 --two-sided",
+      """
+        1. easy, seed 2, 23 moves, key on page 12
+        2. easy, seed 0, 25 moves, key on page 13
+        3. easy, seed 3, 26 moves, key on page 14
+        4. easy, seed 4294967293, 29 moves, key on page 16
+        5. easy, seed 4294967294, 29 moves, key on page 17
+        6. easy, seed 4, 29 moves, key on page 18
+        7. easy, seed 1, 30 moves, key on page 19
+        8. easy, seed 4294967295, 32 moves, key on page 21
+        Ladders for puzzles 1 to 8 are on page 23.
+        Saved ladder-book-8-0-0-seed-4294967293-two-sided.html (23 pages).
+        """,
+    ),
+    (
+      "--book 0,2,0 --seed 5 --two-sided",
+      """
+        1. medium, seed 5, 46 moves, key on page 5
+        2. medium, seed 6, 51 moves, key on page 6
+        Ladders for puzzles 1 to 2 are on page 9.
+        Saved ladder-book-0-2-0-seed-5-two-sided.html (9 pages).
+        """,
+    ),
+    (
+      "--book 3,2,1 --seed 0 --two-sided",
+      """
+        1. easy, seed 2, 23 moves, key on page 10
+        2. easy, seed 0, 25 moves, key on page 11
+        3. easy, seed 1, 30 moves, key on page 12
+        4. medium, seed 0, 43 moves, key on page 14
+        5. medium, seed 1, 54 moves, key on page 15
+        6. hard, seed 0, 69 moves, key on page 17
+        Ladders for puzzles 1 to 3 are on page 19.
+        Ladders for puzzles 4 to 5 are on page 19.
+        Ladders for puzzle 6 are on page 19.
+        Saved ladder-book-3-2-1-seed-0-two-sided.html (19 pages).
+        """,
+    ),
+  )
+  with_tool(() => {
+    write_file("ladder-book-0-2-0-seed-5-two-sided.html", "an old book\n")
+    ran = run_command(options)
+    expect ran.exit_code == 0 and ran.stdout == "{output}\n" and ran.stderr == ""
+  })
+}
+
+test "a two-sided book replaces an old one, and leaves the one-sided book alone" with scenarios {
+  with_tool(() => {
+    stem = "class/ladder-book-2-0-0-seed-7"
+    for name in ["{stem}.html", "{stem}-two-sided.html"] { write_file(name, "an old book\n") }
+    before = file_names()
+    expect run_command("--two-sided --book 2,0,0 --seed 7 --out class").exit_code == 0
+    expect read_file("{stem}-two-sided.html")?.contains("Ladders to Cut Out") == true
+    expect read_file("{stem}.html") == "an old book\n" and file_names() == before
+  })
+}
+
+test "a two-sided book that can't be saved exits with 1, names its file and prints nothing"
+    with scenarios {
+  out = each("", "--out taken")
+  with_tool(() => {
+    name = "ladder-book-2-0-0-seed-7-two-sided.html"
+    write_file("{name}/note", "a folder has the book's name\n")
+    ran = run_command("--book 2,0,0 --seed 7 --two-sided {out}")
+    expect ran.exit_code == 1 and ran.stdout == "" and ran.stderr.contains(name)
+  })
+}
+
+test "--two-sided without --book exits with 2, names --two-sided and makes nothing" with scenarios {
+  options = each(
+    "--two-sided",
+    "--two-sided --level easy --seed 1",
+    "--two-sided --level expert",
+    "--seed x --two-sided",
+    "--two-sided=yes",
+  )
+  with_tool(() => {
+    before = file_names()
+    ran = run_command("--out class {options}")
+    expect ran.exit_code == 2 and ran.stdout == "" and ran.stderr.contains("--two-sided")
+    expect file_names() == before and not main_host().edit_disk(disk => disk.is_folder("class"))
+  })
+}
+
+test "the help explains --two-sided, even beside it" with scenarios {
+  with_tool(() => {
+    ran = run_command("--two-sided --help")
+    expect ran.exit_code == 0 and ran == run_command("--help")
+    expect ran.stdout.lines()
+      .any(line => line.contains("--two-sided") and line.contains("both sides"))
   })
 }
 

@@ -415,7 +415,10 @@ fn back_pages(pages: [List<Picture>], plan: [Picture], title: Str) -> BackPages 
     pages.find_where(page => words(page).has("Page {number}")) else panic("there's no such page")
   }) else panic("expected three pages")
 
-  key = pages[answer..].filter(page => words(page).has(title))
+  // A box of ladders can have the puzzle's title too.
+  key = pages[answer..].filter(
+    page => words(page).has(title) and not words(page).has("Ladders to Cut Out")
+  )
   expect words(pages[first]).has("First Hints") and words(pages[second]).has("Second Hints")
   expect words(pages[answer]).has("The Key") and key == pages[answer..answer + key.size]
   BackPages { first_hints: pages[first], second_hints: pages[second], key }
@@ -444,15 +447,16 @@ fn house_under(page: [Picture], title: Str) -> Picture {
 test "a child with just a book finds each puzzle's own hints and key, and no hint misleads"
     with scenarios {
   set_time_limit(120s)
-  (counts, seed) = each(("5,1,0", 340), ("1,0,1", 57), ("2,2,0", 15))
+  (counts, seed, option) =
+    each(("5,1,0", 340, ""), ("1,0,1", 57, ""), ("2,2,0", 15, ""), ("4,1,0", 0, "--two-sided"))
   with_tool(() => {
-    ran = run_command("--book {counts} --seed {seed}")
-    name = "ladder-book-{counts.replace(",", "-")}-seed-{seed}.html"
+    ran = run_command("--book {counts} --seed {seed} {option}")
+    name = "ladder-book-{counts.replace(",", "-")}-seed-{seed}{option.trim_prefix("-")}.html"
     pages = reading.book_pages(read_file("./{name}") else panic("it wasn't saved"))
     printed = ran.stdout.lines()
     expect printed.last() == "Saved {name} ({pages.size} pages)."
 
-    for at, line in printed[..printed.size - 1] {
+    for at, line in printed[..printed.size - 1].filter(line => not line.starts_with("Ladders ")) {
       (title, paper) = ("Puzzle {at + 1}", in_squares(pages[at][0]))
       BackPages { first_hints, second_hints, key } = back_pages(pages, pages[at], title)
       board = Board(paper)
@@ -493,5 +497,51 @@ test "a child with just a book finds each puzzle's own hints and key, and no hin
         expect rooms[index].distance_to(sweeps[3 * index].middle()) == 0.0
       }
     }
+  })
+}
+
+// The one box whose heading takes in this puzzle.
+fn box_for(page: Picture, puzzle: Int) -> Picture {
+  boxes =
+    reading.dashed_boxes(page).map(box => Picture { ..page, marks: reading.marks_in(page, box) })
+  [own] = boxes.filter(box => {
+    range = numbers_in(words([box]).join(" "))
+    range[0] <= puzzle <= range[range.size - 1]
+  }) else panic("expected one box")
+
+  own
+}
+
+fn printed_size(ladder: svg.Mark) -> List<Int> {
+  ["width", "height", "rx"].map(name => reading.hundredths(ladder.length(name)))
+}
+
+test "a child with a two-sided book finds ladders that just cover START, and cuts into nothing else"
+    with scenarios {
+  set_time_limit(120s)
+  (counts, seed) = each(("2,2,1", 13), ("0,1,1", 13), ("1,0,1", 13), ("0,2,0", 5), ("1,0,0", 2))
+  with_tool(() => {
+    ran = run_command("--book {counts} --seed {seed} --two-sided")
+    name = "ladder-book-{counts.replace(",", "-")}-seed-{seed}-two-sided.html"
+    pages = reading.book_pages(read_file("./{name}") else panic("it wasn't saved"))
+    for at, page in pages { expect words(page).has("Page {at + 1}") }
+
+    for at in 0..numbers_in(counts.replace(",", " ")).sum() {
+      note = words(pages[at]).first_where(line => line.starts_with("Your ladder is on page "))
+        else panic("no page is given")
+      [number] = numbers_in(note) else panic("expected one page")
+      expect ran.stdout.contains(" are on page {number}.\n")
+
+      start = printed_size(child.start_of(pages[at][0]))
+      cut_outs = ladders(box_for(pages[number - 1][0], at + 1))
+      expect cut_outs.map(ladder => printed_size(ladder)) == List.filled(6, start)
+    }
+
+    // Scissors go through both sides of a sheet.
+    cut = pages.chunks(2).filter(sides => sides.any(side => reading.dashed_boxes(side[0]).size > 0))
+    [[front]] = cut else panic("expected one sheet, with nothing on its back")
+    expect front.size == 1 and words(front).all(line => {
+      line is "" | "Ladders to Cut Out" or line.cut(' ').0 is "Puzzle" | "Puzzles" | "Page"
+    })
   })
 }

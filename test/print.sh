@@ -1,14 +1,17 @@
 #!/bin/sh
 # Makes a book of 30 puzzles with the built program, $PROGRAM, and has Chromium print it. It runs in
-# an empty folder. slow/largest.sh passes it other counts.
+# an empty folder. Other scripts pass it their own counts, or --two-sided and how many boxes of
+# ladders that makes.
 set -eu
 
 counts=${1:-22,6,2}
-"$PROGRAM" --book "$counts" --seed 4294967290 --out class >printed
-book=ladder-book-$(echo "$counts" | tr , -)-seed-4294967290.html
-pages=$(sed -n "31s/^Saved $book (\([0-9]*\) pages)\.\$/\1/p" printed)
+option=${2:-}
+"$PROGRAM" --book "$counts" --seed 4294967290 --out class $option >printed
+book=ladder-book-$(echo "$counts" | tr , -)-seed-4294967290${option#-}.html
+pages=$(sed -n "$((31 + ${3:-0}))s/^Saved $book (\([0-9]*\) pages)\.\$/\1/p" printed)
 test "$(ls -A class)" = "$book"
 test "$(grep -c '^<svg xmlns' "class/$book")" = "$pages"
+if [ -n "$option" ]; then test $((pages % 2)) = 1; fi
 
 if ! command -v chromium >/dev/null; then
   echo "there's no Chromium to print with" >"${SKIP_FILE:-/dev/stderr}"

@@ -17,6 +17,13 @@ type Page =
   | ladders
 
 pub type Book { entries: List<Entry>, pages: List<Page>, is_two_sided: Bool }
+  claim @is_two_sided == @pages.has(:ladders)
+  // Scissors go through both sides of a sheet, so no other page may be on the ladders' sheet.
+  claim every cut in 0..@pages.size {
+    every other in 0..@pages.size {
+      if @pages[cut] == :ladders and other / 2 == cut / 2 { other == cut }
+    }
+  }
 
 pub fn Book.new(take entries: List<Entry>, is_two_sided: Bool = false) -> Book {
   var pages = List.filled_by(entries.size, at => Page.plan(at))
@@ -32,6 +39,9 @@ pub fn Book.new(take entries: List<Entry>, is_two_sided: Bool = false) -> Book {
 
 // They go on the front of a new sheet, whose back is empty.
 fn add_ladders(edit pages: List<Page>) {
+  claim pages.size % 2 == 1
+  claim pages == old pages + [:ladders] or pages == old pages + [:blank, :ladders]
+
   if pages.size % 2 == 1 { pages.push(:blank) }
   pages.push(:ladders)
 }
@@ -40,6 +50,8 @@ pub fn Book.page_count(self) -> Size { @pages.size }
 
 // Every page number that's printed comes from here, so it can't disagree with the pages' order.
 fn Book.number_of(self, page: Page) -> Int {
+  claim 1 <= result <= @pages.size and @pages[result - 1] == page
+
   (@pages.find(page) else panic("the book has no such page")) + 1
 }
 

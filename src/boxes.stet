@@ -10,8 +10,17 @@ pub data LadderBox { ladder: PaperLadder, first: Size, last: Size }
 // A book's puzzles go from easy to hard, so the shorter ladders come first. Medium and hard ladders
 // have as many squares, but print at different sizes, so they can't share a box.
 pub fn of(entries: [Entry]) -> List<LadderBox> {
+  claim every at in 0..entries.size { result.any(box => box.first <= at <= box.last) }
+  claim every box in result { is_right_for(entries, box) }
+  claim are_apart(result)
+
   var boxes = List<LadderBox>()
   for at, entry in entries {
+    invariant every done in 0..at { boxes.any(box => box.first <= done <= box.last) }
+    invariant every box in boxes { box.last < at and is_right_for(entries, box) }
+    invariant are_apart(boxes)
+    invariant if boxes.last() is some(box) { box.last == at - 1 } else { at == 0 }
+
     ladder = ladder_for(entry.puzzle.plan)
     if boxes.last()?.ladder == ladder {
       boxes[boxes.size - 1].last = at
@@ -21,6 +30,22 @@ pub fn of(entries: [Entry]) -> List<LadderBox> {
   }
 
   boxes
+}
+
+// Whether its ladder was made for the plan of each puzzle that it names.
+spec fn is_right_for(entries: [Entry], box: LadderBox) -> Bool {
+  box.first <= box.last < entries.size and every at in box.first..=box.last {
+    plan = entries[at].puzzle.plan
+    box.ladder.length == plan.length
+      and box.ladder.house_size == max(plan.floor.width, plan.floor.height)
+  }
+}
+
+// Each box takes up where the one before it ends, with another ladder.
+spec fn are_apart(boxes: [LadderBox]) -> Bool {
+  every at in 1..boxes.size {
+    boxes[at].first == boxes[at - 1].last + 1 and boxes[at].ladder != boxes[at - 1].ladder
+  }
 }
 
 // As in "Puzzles 1 to 3" or "Puzzle 4".

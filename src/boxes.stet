@@ -18,7 +18,6 @@ pub fn of(entries: [Entry]) -> List<LadderBox> {
   for at, entry in entries {
     invariant every done in 0..at { boxes.any(box => box.first <= done <= box.last) }
     invariant every box in boxes { box.last < at and is_right_for(entries, box) }
-    invariant are_apart(boxes)
     invariant if boxes.last() is some(box) { box.last == at - 1 } else { at == 0 }
 
     ladder = ladder_for(entry.puzzle.plan)

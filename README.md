@@ -6,6 +6,7 @@ Makes mazes for a long, rigid ladder. A child cuts out the paper ladder and stee
     tmp/main                                       # a random medium puzzle, in this folder
     tmp/main --level easy --seed 7 --out puzzles   # the same puzzle every time
     tmp/main --book 3,2,1                          # a book of six, with hints and keys
+    tmp/main --book 3,2,1 --two-sided              # a book to print on both sides of the paper
 
 Without `--book`, each run saves two SVG pages, which fit on A4 or US Letter. Open them in a browser to print them.
 
@@ -27,7 +28,7 @@ It exits with 2 for a wrong option, and with 1 if it can't save. Pages of the sa
     1. hard, seed 57, 100 moves, key on page 4
     Saved ladder-book-0-0-1-seed-57.html (6 pages).
 
-The book is one HTML file, which replaces any of the same name. Open it in a browser, and print it on A4 or US Letter. **Print on one side only,** since the ladders get cut out. It has, in order:
+The book is one HTML file, which replaces any of the same name. Open it in a browser, and print it on A4 or US Letter. **Print a book on one side only, unless its name ends in `-two-sided.html`,** since the ladders get cut out of its plans. It has, in order:
 
 1. **Plans,** one to a page. Each gives the pages of its two hints and its key.
 2. **First hints,** all on one page. Each names the side rooms to turn in, in order.
@@ -35,6 +36,20 @@ The book is one HTML file, which replaces any of the same name. Open it in a bro
 4. **Keys,** with six panels on the first page and nine on each further one, so the numbers are large enough to read.
 
 Each level takes the book's seed and those that follow, with 0 after 4294967295. A puzzle is the same one that its level and seed give alone, and a book takes about as long as its puzzles would. They go from easy to hard, and within a level from the fewest moves to the most.
+
+### On both sides of the paper
+`--two-sided` moves a book's ladders to a sheet of their own, so `--book 30,0,0 --seed 0` takes 39 sheets in place of 75. Without `--book`, it exits with 2.
+
+    $ tmp/main --book 1,0,1 --seed 13 --two-sided
+    1. easy, seed 13, 25 moves, key on page 5
+    2. hard, seed 13, 81 moves, key on page 6
+    Ladders for puzzle 1 are on page 9.
+    Ladders for puzzle 2 are on page 9.
+    Saved ladder-book-1-0-1-seed-13-two-sided.html (9 pages).
+
+Each plan gives the page of its ladder. That's the last one, **Ladders to Cut Out**, which has a dashed box of six ladders for each level in the book, headed by the puzzles that they fit. Medium and hard ladders are both 4 squares long, but a hard plan's squares are smaller, so one can't stand in for the other.
+
+The last page's number is odd, so its back is empty. If that takes a blank page before it, print that one too. Every other page has the same number as in the one-sided book.
 
 ## What's proved
 - The moves are a slide of one square and a quarter turn about either end, and no others. (`moves_are_slides_and_turns` in src/ladder.stet)
@@ -44,8 +59,10 @@ Each level takes the book's seed and those that follow, with 0 after 4294967295.
 - Whichever square of START a walker sets out from, no shortest walk from there to the mat enters a side room, however many tie. The key's own walk is a shortest one from the left end. (`is_avoided` and `is_shortest_walk`, in the claims on `Puzzle`)
 - A side room has at least one square's length of wall between it and each room that it opens onto. A pillar doesn't count. (`is_walled`, in the claims on `Puzzle`)
 - Each side room has one stop, at the key's first swing in it, and the stops are in the key's order. The ladder can reach a stop from the start in the stop's number of moves and no fewer, and get out from there in its moves to go and no fewer. The two add up to the key's count. (the claims on `of` in src/stops.stet)
+- In a two-sided book's list of pages, the ladders come after the others, with at most one blank page between, and no other page is on their sheet. (the claims on `Book` and `add_ladders` in src/book.stet)
+- Each puzzle is in just one box of ladders, and that box's ladder is for its plan's length of ladder and size of house. Boxes that follow each other have different ladders. (the claims on `of` in src/boxes.stet)
 
-The proofs stop at the puzzle and its stops in memory, and say nothing of the pages. They take the sizes of the ladder, walls and pillars, and where each room is, from the code. They also take as given that a slide covers a rectangle and a swing a quarter disc, each grown by half the ladder's width.
+The proofs stop at the puzzle, its stops and a book's lists of pages and boxes in memory, and say nothing of what's drawn or printed. They take the sizes of the ladder, walls and pillars, and where each room is, from the code. They also take as given that a slide covers a rectangle and a swing a quarter disc, each grown by half the ladder's width.
 
 ## What's checked on every run
 - The ladder starts inside the house, and the mat is just outside the only gap in its outer walls. The proofs about the key rely on this, and the program panics if it's false.
@@ -61,12 +78,13 @@ The proofs stop at the puzzle and its stops in memory, and say nothing of the pa
 - Side rooms are dead ends, so the ladder has to come back out, and a walker can reach every free square.
 - The maker finishes, and a seed gives the same puzzle each time.
 - The pages are saved in the folder after `--out`, even if it's reached by a link.
-- A single puzzle's output and pages are what they were before there were books, byte for byte, for four puzzles.
+- A single puzzle's output and pages are what they were before there were books, byte for byte, for four puzzles. Three one-sided books are what they were before `--two-sided`.
 - A book has the right puzzles in the right order. Its plans, maps, summaries and panels are those of the single pages, for seven puzzles, including the two hard ones above.
-- Every page number leads to the right page, every hint and key shows its own house, and the printed hints don't mislead. For three books, a solver that's given only the saved file follows each plan's page numbers, then searches to and from each stop, and follows the key.
+- Every page number leads to the right page, every hint and key shows its own house, and the printed hints don't mislead. For four books, one of them two-sided, a solver that's given only the saved file follows each plan's page numbers, then searches to and from each stop, and follows the key.
+- A two-sided book has the one-sided book's pages, except that each plan gives its ladder's page in place of the box. For five saved books, that page has six ladders for each puzzle that just cover its START, and its sheet has no plan, hint or key. Three boxes fit on the page, with 5 mm around each ladder.
 - A second hint draws the right swings and letters, for 102 puzzles. However two stops' ladders lie, each letter is clear of the other letter and ladder.
 - First hints and positions under 100 are 9 points or more, longer numbers clear their discs' rims, and a page's headings and lines don't run into each other. This goes by the letter widths of DejaVu Sans. 30 first hints fit with up to eight side rooms each, and the most seen in a puzzle is four.
-- Chromium prints one sheet for each page of a book of 30, on A4 and on US Letter. No other browser is tried. slow/largest.sh, which the gate doesn't run, does the same for 30 hard puzzles.
+- Chromium prints one side for each page of a book of 30, with or without `--two-sided`, on A4 and on US Letter. That's to a PDF, and no printer or other browser is tried. slow/largest.sh, which the gate doesn't run, does the same for 30 hard puzzles.
 
 ## The code
 | In src/ | What it has |
@@ -77,6 +95,6 @@ The proofs stop at the puzzle and its stops in memory, and say nothing of the pa
 | house, maker | Rooms and doorways, and then the walls and pillars that force the turns |
 | drawing, sheet, stages, key | The plan and the key |
 | stops | The key's first swing in each side room |
-| lineup, hints, book | A book's puzzles, its pages of hints, and the order and numbers of its pages |
+| lineup, hints, boxes, book | A book's puzzles, its pages of hints, its boxes of ladders, and the order and numbers of its pages |
 | proofs/ | Lemmas |
 | svg.tests, reading.tests, child.tests | For tests: where a page's shapes land, what they should measure, and a solver and a walker that see only the page |

@@ -52,17 +52,24 @@ Each plan gives the page of its ladder. That's the last one, **Ladders to Cut Ou
 The last page's number is odd, so its back is empty. If that takes a blank page before it, print that one too. Every other page has the same number as in the one-sided book.
 
 ## What's proved
-- The moves are a slide of one square and a quarter turn about either end, and no others. (`moves_are_slides_and_turns` in src/ladder.stet)
-- In an allowed move, no point of the ladder touches a wall or a pillar, even partway through a swing. A move is refused only if some point would. This counts the ladder's width and the walls' thickness. (`never_touches` and `has_room_just_if_it_fits`, in the same file)
-- The key takes the ladder from the start until one end is on the mat, without touching the house. No other way of doing that has fewer moves, whichever end gets there and however the ladder then lies. (`key_can_be_followed` and `key_cannot_be_beaten` in src/puzzle.stet)
-- Every puzzle has a side room, and every way out has a swing whose middle is inside each one. (`key_cannot_be_beaten`, the claims on `Puzzle`, and `turns_in` and `turning_enters` in src/search.stet)
-- Whichever square of START a walker sets out from, no shortest walk from there to the mat enters a side room, however many tie. The key's own walk is a shortest one from the left end. (`is_avoided` and `is_shortest_walk`, in the claims on `Puzzle`)
-- A side room has at least one square's length of wall between it and each room that it opens onto. A pillar doesn't count. (`is_walled`, in the claims on `Puzzle`)
-- Each side room has one stop, at the key's first swing in it, and the stops are in the key's order. The ladder can reach a stop from the start in the stop's number of moves and no fewer, and get out from there in its moves to go and no fewer. The two add up to the key's count. (the claims on `of` in src/stops.stet)
-- In a two-sided book's list of pages, the ladders come after the others, with at most one blank page between, and no other page is on their sheet. (the claims on `Book` and `add_ladders` in src/book.stet)
-- Each puzzle is in just one box of ladders, and that box's ladder is for its plan's length of ladder and size of house. Boxes that follow each other have different ladders. (the claims on `of` in src/boxes.stet)
+The ladder and the key:
+- A move is a slide of one square or a quarter turn about either end. The rules below count no other way of moving. (`moves_are_slides_and_turns` in src/ladder.stet)
+- A move is allowed just if no part of the ladder would touch a wall or a pillar, even partway through a swing. This counts the ladder's width and the walls' thickness. (`never_touches` and `has_room_just_if_it_fits`, in the same file)
+- The key gets one end of the ladder from START to the mat without touching a wall or a pillar. No way out has fewer moves. (`key_can_be_followed` and `key_cannot_be_beaten` in src/puzzle.stet)
 
-The proofs stop at the puzzle, its stops and a book's lists of pages and boxes in memory, and say nothing of what's drawn or printed. They take the sizes of the ladder, walls and pillars, and where each room is, from the code. They also take as given that a slide covers a rectangle and a swing a quarter disc, each grown by half the ladder's width.
+Side rooms, which are the ones that the key tints and the hints name:
+- Every puzzle has a side room, and there's no way out without a swing in each one. A swing is in the room that holds the middle of the square that it sweeps. The ladder may have to turn in other dead ends too, and the hints leave those out. (`key_cannot_be_beaten`, the claims on `Puzzle`, and `turns_in` and `turning_enters` in src/search.stet)
+- No shortest walk to the mat enters a side room, from any square of START. The key's dotted trail is a shortest walk from START's left end. (`is_avoided` and `is_shortest_walk`, in the claims on `Puzzle`)
+- A side room has at least one square's length of wall between it and each room that it opens onto. A pillar doesn't count. (`is_walled`, in the claims on `Puzzle`)
+
+Books:
+- A second hint has one stop for each side room, just after the key's first swing there, and in the key's order. A stop's moves from START and its moves to go are both the fewest possible, and add up to the key's count. (the claims on `of` in src/stops.stet)
+- In a two-sided book, the page of ladders is last, and no other page is on its sheet. That the plans have nothing left to cut out is only tested. (the claims on `Book` and `add_ladders` in src/book.stet)
+- Each puzzle has just one box of ladders, which is for its ladder's length and its house's size. Puzzles in a row that take the same ladder share a box. (the claims on `of` in src/boxes.stet)
+
+All of this is proved of what the program works out, before it draws anything. **What's on the paper is only tested,** including the walls, the hints' words, the page numbers, the size of a ladder to cut out, and that each page prints on one side of a sheet.
+
+The proofs use the program's own measurements of the ladder, walls, pillars and rooms. They assume that a slide covers a rectangle and a swing a quarter disc, each with a border of half the ladder's width.
 
 ## What's checked on every run
 - The ladder starts inside the house, and the mat is just outside the only gap in its outer walls. The proofs about the key rely on this, and the program panics if it's false.
@@ -83,7 +90,7 @@ The proofs stop at the puzzle, its stops and a book's lists of pages and boxes i
 - Every page number leads to the right page, every hint and key shows its own house, and the printed hints don't mislead. For four books, one of them two-sided, a solver that's given only the saved file follows each plan's page numbers, then searches to and from each stop, and follows the key.
 - A two-sided book has the one-sided book's pages, except that each plan gives its ladder's page in place of the box. For five saved books, that page has six ladders for each puzzle that just cover its START, and its sheet has no plan, hint or key. Three boxes fit on the page, with 5 mm around each ladder.
 - A second hint draws the right swings and letters, for 102 puzzles. However two stops' ladders lie, each letter is clear of the other letter and ladder.
-- First hints and positions under 100 are 9 points or more, longer numbers clear their discs' rims, and a page's headings and lines don't run into each other. This goes by the letter widths of DejaVu Sans. 30 first hints fit with up to eight side rooms each, and the most seen in a puzzle is four.
+- First hints and positions under 100 are 9 points or more, longer numbers clear their discs' rims, and a page's headings and lines don't run into each other. This goes by the letter widths of DejaVu Sans. 30 first hints fit with up to eight side rooms each, and the most seen in a puzzle is five (hard seed 1208396417).
 - Chromium prints one side for each page of a book of 30, with or without `--two-sided`, on A4 and on US Letter. That's to a PDF, and no printer or other browser is tried. slow/largest.sh, which the gate doesn't run, does the same for 30 hard puzzles.
 
 ## The code

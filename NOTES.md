@@ -1,11 +1,7 @@
 # Notes
 
 ## Open questions about the spec
-- **Can medium and hard puzzles share a box of ladders?** The ticket for `--two-sided` asks for one box for each length, and both ladders are 4 squares long. But a hard plan has smaller squares, so its ladder prints 34 mm long, and a medium one 43 mm. Either would be wrong on the other's plan, against rules 2 and 7. So a book that has both levels gives each a box and a printed line, medium first. They could share one if medium plans were shrunk to the hard ones' scale.
-- **May the ladder slide sideways?** The spec doesn't limit a slide's direction, so it may go left, right, up or down, whichever way it lies.
-- **Does the ladder have a front?** The spec gives it none, so either end may go through the exit. To "turn around" is to swing, and come back out facing another way.
-- **What if the ladder needs a room, but only to pass through?** That plan isn't kept. The spec also has the ladder turn in side rooms, so a room counts only if it must turn there.
-- **Which walk is "the shortest", if several tie?** All of them. A room is a side room only if none of them enters it.
+None.
 
 ## Rules that must always hold
 1. The ladder never passes through a wall or a pillar, even partway through a swing.
@@ -21,6 +17,10 @@
 11. In a two-sided book, cutting out a ladder never cuts into a plan, hint or key.
 
 ## Other rules
+- The ladder may slide left, right, up or down, whichever way it lies.
+- The ladder has no front, so either end may go through the exit. To "turn around" is to swing, and come back out facing another way.
+- A room is a side room only if the ladder must turn there. A plan that needs a room only to pass through isn't kept for that.
+- If several walks tie for the shortest, they all count. A room is a side room only if none of them enters it.
 - A room that fails rule 5 or 6 isn't a side room, even if the ladder has to turn in it. It doesn't count toward the level's least number, and the key doesn't tint it or name it as one.
 - A room opens onto another wherever the line between them has no wall, even if a pillar stands in the way. Rooms that aren't side rooms may open along a whole wall.
 - The key's dotted trail and its count of steps begin at the left end of START.
@@ -36,6 +36,7 @@
 - `--two-sided` without `--book` is refused with an error that names `--two-sided`, whatever else is wrong.
 - A book is saved before any line is printed. If it can't be, the error names its file, even when it's the folder that couldn't be made.
 - A browser prints one side of a sheet for each page of a book, on A4 or US Letter, with none added or cut off. Every page shows its number, from 1, and every page of a key names its puzzle.
+- In a two-sided book, each level gets its own box of ladders and its own printed line. Medium and hard don't share one, though both ladders are 4 squares long.
 - Boxes of ladders go shorter first by squares, and not by millimeters, which is also the puzzles' order.
 - A two-sided book's plan has no dashed box, so nothing on it looks as if it's to be cut.
 - First hints, and a book's positions under 100, print at 9 points or more. Longer numbers are smaller, and stay clear of their discs' rims.

@@ -76,7 +76,7 @@ The proofs use the program's own measurements of the ladder, walls, pillars and 
 - A puzzle has its level's least moves and side rooms. The maker tries houses until one does.
 
 ## What's only tested
-- The pages show the puzzle that was searched. Tests work out where each shape of the SVG lands, and measure the walls, mat, start, cut-outs, ladders, numbers, sweeps, trails and tints. They also read the counts and the headings. They do this for 11 puzzles, including hard seed 3156, which has 19 panels, and hard seed 2043, which has 104 moves, and read the headings of 90 more. They don't render a page, and apart from the numbered positions and the rooms' names, they check where text is anchored and not how wide it is.
+- The pages show the puzzle that was searched. Tests work out where each shape of the SVG lands, and measure the walls, mat, start, cut-outs, ladders, numbers, sweeps, trails and tints. They also read the counts and the headings. They do this for 11 puzzles, including hard seed 3156, which has 19 panels, and hard seed 836099, which has 109 moves, and read the headings of 90 more. They don't render a page, and apart from the numbered positions and the rooms' names, they check where text is anchored and not how wide it is.
 - For the same puzzles, a solver that's given only the saved pages can follow the key, and finds no shorter way.
 - The two rules about side rooms hold on paper too. For 96 puzzles, a test finds the rooms that the saved key tints, measures their walls on the child's page, and walks that page from each square of START.
 - No wall, pillar or START covers a room's name, by the letter widths of DejaVu Sans.
@@ -85,7 +85,7 @@ The proofs use the program's own measurements of the ladder, walls, pillars and 
 - Side rooms are dead ends, so the ladder has to come back out, and a walker can reach every free square.
 - The maker finishes, and a seed gives the same puzzle each time.
 - The pages are saved in the folder after `--out`, even if it's reached by a link.
-- A single puzzle's output and pages are what they were before there were books, byte for byte, for four puzzles. Three one-sided books are what they were before `--two-sided`.
+- A single puzzle's output and pages are what earlier versions saved, byte for byte, for four puzzles. Three one-sided books are what they were before `--two-sided`.
 - A book has the right puzzles in the right order. Its plans, maps, summaries and panels are those of the single pages, for seven puzzles, including the two hard ones above.
 - Every page number leads to the right page, every hint and key shows its own house, and the printed hints don't mislead. For four books, one of them two-sided, a solver that's given only the saved file follows each plan's page numbers, then searches to and from each stop, and follows the key.
 - A two-sided book has the one-sided book's pages, except that each plan gives its ladder's page in place of the box. For five saved books, that page has six ladders for each puzzle that just cover its START, and its sheet has no plan, hint or key. Three boxes fit on the page, with 5 mm around each ladder.

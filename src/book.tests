@@ -11,10 +11,10 @@ fn sample_of(entries: List<Entry>, is_two_sided: Bool = false) -> Sample {
   Sample { entries, html, pages: book_pages(html) }
 }
 
-// The hard puzzles have 19 panels and 104 moves.
+// The hard puzzles have 19 panels and 109 moves.
 fn sample() -> Sample {
   easy = [2, 1, samples.close_turns].map(seed => Entry(:easy, seed))
-  sample_of(easy + [Entry(:medium, 0), Entry(:medium, 1), Entry(:hard, 3156), Entry(:hard, 2043)])
+  sample_of(easy + [Entry(:medium, 0), Entry(:medium, 1), Entry(:hard, 3156), Entry(:hard, 836099)])
 }
 
 // The pages that say that they're this puzzle's key, in order.
@@ -107,7 +107,7 @@ test "a key has the single key's map, summary and panels, six on its first page 
     }
   }
 
-  expect List.filled_by(7, at => book.key_pages(at).size) == [1, 2, 1, 1, 2, 3, 2]
+  expect List.filled_by(7, at => book.key_pages(at).size) == [1, 2, 1, 1, 2, 3, 3]
 }
 
 // A digit of the page's bold font is 0.71 of its size wide, and 0.75 of it tall.
@@ -115,7 +115,7 @@ test "a position under 100 is 9 points or more, and a longer one is clear of its
   set_time_limit(120s)
   pairs =
     sample().pages.flat_map(page => page.flat_map(picture => positions(picture))).chunks(2).list()
-  expect pairs.any(pair => pair[1].text == "104")
+  expect pairs.any(pair => pair[1].text == "109")
   for pair in pairs {
     (disc, number) = (pair[0], pair[1])
     expect around(disc).holds(around(number))

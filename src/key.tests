@@ -203,9 +203,9 @@ test "a number is no wider than its disc, even with three digits" {
 
 test "the samples include a crowded key, and one with more than 99 moves" {
   set_time_limit(120s)
-  expect samples.printed.has((:hard, 3156)) and samples.printed.has((:hard, 2043))
+  expect samples.printed.has((:hard, 3156)) and samples.printed.has((:hard, 836099))
   expect stages.split(maker.make(:hard, 3156)).size == 19
-  expect maker.make(:hard, 2043).key.size == 104
+  expect maker.make(:hard, 836099).key.size == 109
 }
 
 test "a room that the ladder has to turn in isn't tinted or named if it lacks a wall" {

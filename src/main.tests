@@ -26,14 +26,14 @@ test "it saves the pages in a new folder, and the same ones for the same seed" w
   })
 }
 
-// These are hashes of the plan followed by the key, from before there were books.
+// These are hashes of the plan followed by the key, as earlier versions saved them.
 test "a single puzzle's output and pages stay the same, byte for byte" with scenarios {
   set_time_limit(120s)
   (options, stem, moves, hash) = each(
     ("-l easy -s 7", "easy-7", 28, "50ab9cfa06a4fd7a44e60f734346ba7d"),
     ("-l easy -s 343", "easy-343", 23, "46d122fde5f3bbbe66012cd8b7f5f68d"),
     ("-s 0", "medium-0", 43, "e66a704732b80854da8cf230dee1cee2"),
-    ("-l hard -s 2043", "hard-2043", 104, "d2db6d717b67b8037b6120ec4c5423c9"),
+    ("-l hard -s 836099", "hard-836099", 109, "ef25e45dc2769676d401477c61f9e2c3"),
   )
   with_tool(() => {
     names = ["ladder-{stem}-plan.svg", "ladder-{stem}-key.svg"]

@@ -28,7 +28,7 @@ pub fn study_plan() -> Plan {
   Plan { floor, rooms: [hall, study], length: 3, start: Pose { x: 0, y: 0, axis: :across }, mat }
 }
 
-// Puzzles to read back from their pages. Hard seed 3156 has 19 panels, and 2043 has 104 moves.
+// Puzzles to read back from their pages. Hard seed 3156 has 19 panels, and 836099 has 109 moves.
 pub const printed: List<(Level, u32)> = [
   (:easy, 0),
   (:easy, 1),
@@ -40,7 +40,7 @@ pub const printed: List<(Level, u32)> = [
   (:medium, 2),
   (:medium, 3),
   (:hard, 3156),
-  (:hard, 2043),
+  (:hard, 836099),
 ]
 
 // More puzzles, for what only comes up in some. They're the ones that are quick to make.

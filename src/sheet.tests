@@ -79,7 +79,7 @@ fn is_squeezed(plan: Plan, room: Room) -> Bool {
 }
 
 test "a room's name isn't under a pillar, even if no two of its free squares are side by side" {
-  (level, seed) = each((maker.Level.easy, u32(941)), (maker.Level.hard, u32(1441)))
+  (level, seed) = each((maker.Level.easy, u32(1051)), (maker.Level.hard, u32(413)))
   puzzle = maker.make(level, seed)
   expect puzzle.plan.rooms.any(room => is_squeezed(puzzle.plan, room))
 

@@ -3,7 +3,7 @@ import codec
 import sha256
 import server/scenarios { main_host, read_file, run_command, write_file }
 import ./child { Board, ends_of, place_of }
-import ./reading { around, in_squares, ladders, walls, words }
+import ./reading { Patch, around, in_squares, ladders, walls, words }
 import ./samples
 import ./svg { Picture }
 
@@ -434,6 +434,15 @@ fn lines_under(page: [Picture], title: Str) -> List<Text> {
   ]
 }
 
+// The rooms of a plan that its first hint names.
+fn hinted_rooms(first_hints: [Picture], title: Str, paper: Picture) -> List<Patch> {
+  hint = lines_under(first_hints, title).join(" ")
+  hint.trim_prefix("Turn in the ").trim_suffix(".").split_text(", then the ").map(room => {
+    name_at = around(reading.with_text(paper, room))
+    reading.rooms(paper).first_where(each => each.holds(name_at)) else panic("it's in no room")
+  })
+}
+
 // The house that's just below a puzzle's title.
 fn house_under(page: [Picture], title: Str) -> Picture {
   at = reading.with_text(page[0], title).middle()
@@ -473,17 +482,7 @@ test "a child with just a book finds each puzzle's own hints and key, and no hin
       expect_way_out(board, pictures[1..], fewest)
 
       // The first hint's rooms are the key's side rooms, and each has the swing of its stop.
-      rooms = lines_under(first_hints, title)
-        .join(" ")
-        .trim_prefix("Turn in the ")
-        .trim_suffix(".")
-        .split_text(", then the ")
-        .map(room => {
-          name_at = around(reading.with_text(paper, room))
-          reading.rooms(paper).first_where(each => each.holds(name_at))
-            else panic("it's in no room")
-        })
-
+      rooms = hinted_rooms(first_hints, title, paper)
       expect Set.of(rooms) == Set.of(reading.side_rooms(key[0]))
       (stops, lines) = (ladders(hint)[1..], lines_under(second_hints, title))
       sweeps = hint.marks.filter(mark => mark.get("class") == "sweep")
@@ -497,6 +496,24 @@ test "a child with just a book finds each puzzle's own hints and key, and no hin
         expect rooms[index].distance_to(sweeps[3 * index].middle()) == 0.0
       }
     }
+  })
+}
+
+test "a first hint names every room that the key turns in and that no shortest walk enters"
+    with scenarios {
+  set_time_limit(120s)
+  (counts, seed) = each(("1,0,0", 85), ("1,0,0", 269), ("0,0,1", 45))
+  with_tool(() => {
+    expect run_command("--book {counts} --seed {seed}").exit_code == 0
+    name = "ladder-book-{counts.replace(",", "-")}-seed-{seed}.html"
+    pages = reading.book_pages(read_file("./{name}") else panic("it wasn't saved"))
+    BackPages { first_hints, key, .. } = back_pages(pages, pages[0], "Puzzle 1")
+    paper = in_squares(pages[0][0])
+    start = child.squares_under(around(child.start_of(paper)))
+    walked = start.flat_map(from => child.walked_squares(paper, from).keys())
+    turned_in = reading.rooms_turned_in(in_squares(key[0][1]))
+    expect Set.of(turned_in.filter(room => not walked.any(square => room.holds(square))))
+      == Set.of(hinted_rooms(first_hints, "Puzzle 1", paper))
   })
 }
 

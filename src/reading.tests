@@ -213,6 +213,14 @@ pub fn side_rooms(key: [Picture]) -> List<Patch> {
   in_squares(key[1]).marks.filter(mark => mark.get("fill") == tint).map(mark => around(mark))
 }
 
+// The room that holds the middle of each swing in a picture. A middle on a room's edge is in none.
+pub fn rooms_turned_in(picture: Picture) -> List<Patch> {
+  sweeps = picture.marks.filter(mark => mark.get("class") == "sweep")
+  sweeps.chunks(3).filter_map(sweep => {
+    rooms(picture).first_where(room => room.grown(-1).distance_to(sweep[0].middle()) == 0.0)
+  })
+}
+
 // The rest says where things belong. Its sizes are from NOTES.md, and not from the code.
 
 pub fn room_patch(room: Room) -> Patch {

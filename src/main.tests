@@ -123,14 +123,15 @@ test "a child with just the saved pages can follow the key, and finds no shorter
   })
 }
 
-test "on the saved pages, each side room has its walls, and is off every shortest walk from START"
+test "on the saved pages, side rooms have walls, and are just where the key turns off the walks"
     with scenarios {
   set_time_limit(120s)
   (level, seed) = each(samples.for_side_rooms)
   with_tool(() => {
     expect run_command("--level {level.name} --seed {seed}").exit_code == 0
     paper = in_squares(saved_page("ladder-{level.name}-{seed}-plan.svg")[0])
-    side_rooms = reading.side_rooms(saved_page("ladder-{level.name}-{seed}-key.svg"))
+    key = saved_page("ladder-{level.name}-{seed}-key.svg")
+    side_rooms = reading.side_rooms(key)
     start = child.squares_under(around(child.start_of(paper)))
     expect side_rooms.size >= level.side_rooms and start.size == level.length
 
@@ -140,10 +141,10 @@ test "on the saved pages, each side room has its walls, and is off every shortes
       expect lengths.all(length => length >= 1)
     }
 
-    for from in start {
-      walked = child.walked_squares(paper, from)
-      expect not side_rooms.any(room => walked.any(square => room.holds(square)))
-    }
+    walked = start.flat_map(from => child.walked_squares(paper, from).keys())
+    turned_in = reading.rooms_turned_in(in_squares(key[1]))
+    expect Set.of(turned_in.filter(room => not walked.any(square => room.holds(square))))
+      == Set.of(side_rooms)
   })
 }
 

@@ -70,6 +70,11 @@ pub type Puzzle {
   // Some wall stands between each side room and each room that it opens onto.
   claim every room in @side_rooms { is_walled(@plan, room) }
 
+  // The key turns in no other room that the shortest walks all stay out of.
+  claim every room in @plan.rooms {
+    if is_detour(@plan, @key, room) { @side_rooms.has(room) }
+  }
+
 pub spec fn is_way_out(plan: Plan, route: [Step]) -> Bool {
   leads_to_mat(plan, Mover { length: plan.length }, route)
 }
@@ -103,6 +108,11 @@ pub spec fn is_avoided(plan: Plan, room: Room) -> Bool {
   every from: Pose {
     if stands_on_start(plan, from) { is_avoided_from(plan, from, room) }
   }
+}
+
+// Whether the route turns in the room, and no shortest walk enters it.
+pub spec fn is_detour(plan: Plan, route: [Step], room: Room) -> Bool {
+  (any step in route { step.turns_in(plan.length, room) }) and is_avoided(plan, room)
 }
 
 spec fn stands_on_start(plan: Plan, pose: Pose) -> Bool {

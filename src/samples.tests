@@ -47,9 +47,21 @@ pub const printed: List<(Level, u32)> = [
 pub const many: List<(Level, u32)> = List.filled_by(60, n => (Level.easy, u32(5 + n)))
   + List.filled_by(30, n => (Level.medium, u32(4 + n)))
 
+// Each of these seeds comes first to a plan whose key turns in a dead end that isn't a side room.
+// In turn, the ladder needs it but it lacks a wall, it has walls but isn't needed, and neither.
+const stray_turns: List<(Level, u32)> = [(:medium, 91), (:medium, 35), (:easy, 285)]
+
 // Puzzles whose side rooms are checked on the saved pages. The owner named the first six.
-pub const for_side_rooms: List<(Level, u32)> =
-  [(:easy, 1), (:easy, 1435), (:easy, 1763), (:medium, 7), (:medium, 64), (:hard, 3)] + many
+pub const for_side_rooms: List<(Level, u32)> = [
+  (:easy, 1),
+  (:easy, 1435),
+  (:easy, 1763),
+  (:medium, 7),
+  (:medium, 64),
+  (:hard, 3),
+]
+  + many
+  + stray_turns
 
 // The easy puzzle of this seed turns in two side rooms, close enough together for one panel.
 pub const close_turns: u32 = 343

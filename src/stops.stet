@@ -1,7 +1,7 @@
 // The places on the key that the hints give away: its first swing in each side room.
 import ./floor { Room }
 import ./ladder { Pose }
-import ./puzzle { Plan, Puzzle, fits_on_paper }
+import ./puzzle { Plan, Puzzle, fits_on_paper, is_detour, is_steered_out, key_can_be_followed }
 import ./search { Step, pose_after }
 
 part proofs/stops
@@ -18,6 +18,10 @@ pub fn of(puzzle: Puzzle) -> List<Stop> {
     is_first_swing(puzzle, stop) and never_misleads(puzzle, stop)
   }
 
+  // A child who trusts the hints isn't stuck, since the key is a way out that keeps to them.
+  claim gets_out_by(puzzle.plan, result, puzzle.key)
+
+  proof key_can_be_followed(puzzle)
   puzzle.side_rooms.map(room => stop_in(puzzle, room)).sorted_by(stop => stop.from_start)
 }
 
@@ -43,6 +47,13 @@ pub spec fn never_misleads(puzzle: Puzzle, stop: Stop) -> Bool {
   is_fewest_to(puzzle.plan, stop.swing.to, stop.from_start)
     and is_fewest_out(puzzle.plan, stop.swing.to, stop.to_go)
     and stop.from_start + stop.to_go == puzzle.key.size
+}
+
+// Whether the route gets out, and leaves the shortest walks only to turn in the stops' rooms.
+spec fn gets_out_by(plan: Plan, stops: [Stop], route: [Step]) -> Bool {
+  is_steered_out(plan, route) and every room in plan.rooms {
+    if is_detour(plan, route, room) { stops.any(stop => stop.room == room) }
+  }
 }
 
 // Whether a child can get the ladder there from the start in so many moves, and no fewer.

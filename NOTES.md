@@ -1,7 +1,7 @@
 # Notes
 
 ## Open questions about the spec
-None.
+- **Which room is a swing in, if its middle is on the line between two?** Neither, since neither holds it. Only a ladder of 4 squares can swing like that. So rule 12 doesn't see the swing, even if both rooms are dead ends that the hints leave out. About 1 hard puzzle in 400 has such a swing: hard seed 376 needs the Sunroom and the Larder for move 79, and no hint names either. Those plans are kept, since seeds that keep the rules must keep their puzzles.
 
 ## Rules that must always hold
 1. The ladder never passes through a wall or a pillar, even partway through a swing.
@@ -15,6 +15,7 @@ None.
 9. In a book, every hint and key shows its own puzzle's house, and every page number leads to the right page.
 10. Every rule of a single puzzle holds for each puzzle in a book, as printed.
 11. In a two-sided book, cutting out a ladder never cuts into a plan, hint or key.
+12. The hints name every room that the key turns in and that no shortest walk enters, from any square of START.
 
 ## Other rules
 - The ladder may slide left, right, up or down, whichever way it lies.
@@ -22,6 +23,7 @@ None.
 - A room is a side room only if the ladder must turn there. A plan that needs a room only to pass through isn't kept for that.
 - If several walks tie for the shortest, they all count. A room is a side room only if none of them enters it.
 - A room that fails rule 5 or 6 isn't a side room, even if the ladder has to turn in it. It doesn't count toward the level's least number, and the key doesn't tint it or name it as one.
+- A plan is dropped if its key swings in a room that isn't a side room and that no shortest walk enters, even if another way out could do without that room. The seed then gives its next plan that keeps every rule.
 - A room opens onto another wherever the line between them has no wall, even if a pillar stands in the way. Rooms that aren't side rooms may open along a whole wall.
 - The key's dotted trail and its count of steps begin at the left end of START.
 - A swing is "in" the room that holds the middle of the square that it sweeps. One that only brushes a room through a doorway doesn't count.

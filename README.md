@@ -58,12 +58,13 @@ The ladder and the key:
 - The key gets one end of the ladder from START to the mat without touching a wall or a pillar. No way out has fewer moves. (`key_can_be_followed` and `key_cannot_be_beaten` in src/puzzle.stet)
 
 Side rooms, which are the ones that the key tints and the hints name:
-- Every puzzle has a side room, and there's no way out without a swing in each one. A swing is in the room that holds the middle of the square that it sweeps. The ladder may have to turn in other dead ends too, and the hints leave those out. (`key_cannot_be_beaten`, the claims on `Puzzle`, and `turns_in` and `turning_enters` in src/search.stet)
+- Every puzzle has a side room, and there's no way out without a swing in each one. A swing is in the room that holds the middle of the square that it sweeps. (`key_cannot_be_beaten`, the claims on `Puzzle`, and `turns_in` and `turning_enters` in src/search.stet)
+- Any other room that the key swings in is entered by a shortest walk from some square of START. A swing whose middle is on the line between two rooms is in neither, so this says nothing of it, and NOTES.md has a question about that. (`is_detour`, in the claims on `Puzzle`)
 - No shortest walk to the mat enters a side room, from any square of START. The key's dotted trail is a shortest walk from START's left end. (`is_avoided` and `is_shortest_walk`, in the claims on `Puzzle`)
 - A side room has at least one square's length of wall between it and each room that it opens onto. A pillar doesn't count. (`is_walled`, in the claims on `Puzzle`)
 
 Books:
-- A second hint has one stop for each side room, just after the key's first swing there, and in the key's order. A stop's moves from START and its moves to go are both the fewest possible, and add up to the key's count. (the claims on `of` in src/stops.stet)
+- A second hint has one stop for each side room, just after the key's first swing there, and in the key's order. A stop's moves from START and its moves to go are both the fewest possible, and add up to the key's count. Each room that the key swings in has a stop, unless a shortest walk enters it. (the claims on `of` in src/stops.stet)
 - In a two-sided book, the page of ladders is last, and no other page is on its sheet. That the plans have nothing left to cut out is only tested. (the claims on `Book` and `add_ladders` in src/book.stet)
 - Each puzzle has just one box of ladders, which is for its ladder's length and its house's size. Puzzles in a row that take the same ladder share a box. (the claims on `of` in src/boxes.stet)
 
@@ -78,7 +79,7 @@ The proofs use the program's own measurements of the ladder, walls, pillars and 
 ## What's only tested
 - The pages show the puzzle that was searched. Tests work out where each shape of the SVG lands, and measure the walls, mat, start, cut-outs, ladders, numbers, sweeps, trails and tints. They also read the counts and the headings. They do this for 11 puzzles, including hard seed 3156, which has 19 panels, and hard seed 836099, which has 109 moves, and read the headings of 90 more. They don't render a page, and apart from the numbered positions and the rooms' names, they check where text is anchored and not how wide it is.
 - For the same puzzles, a solver that's given only the saved pages can follow the key, and finds no shorter way.
-- The two rules about side rooms hold on paper too. For 96 puzzles, a test finds the rooms that the saved key tints, measures their walls on the child's page, and walks that page from each square of START.
+- The rules about side rooms' walls and the shortest walks hold on paper too. For 99 puzzles, a test finds the rooms that the saved key tints and swings in, measures the tinted ones' walls on the child's page, and walks that page from each square of START. For three books, it does the same walks to check the first hint's words.
 - No wall, pillar or START covers a room's name, by the letter widths of DejaVu Sans.
 - The sizes are those in NOTES.md, and no move is a close call. This is compared with a ladder that's moved a little at a time, past one wall or pillar in each nearby place.
 - With a side room full of pillars, the ladder is stuck, and the walk takes as many steps as before.

@@ -518,6 +518,40 @@ test "a first hint names every room that the key turns in and that no shortest w
   })
 }
 
+test "a seed whose plan is dropped gives its next one that keeps every rule" with scenarios {
+  set_time_limit(120s)
+  (options, output) = each(
+    (
+      "--book 1,0,0 --seed 85",
+      """
+        1. easy, seed 85, 36 moves, key on page 4
+        Saved ladder-book-1-0-0-seed-85.html (4 pages).
+        """,
+    ),
+    (
+      "--level easy --seed 269",
+      "Saved ladder-easy-269-plan.svg and ladder-easy-269-key.svg (30 moves).",
+    ),
+    (
+      "--level hard --seed 45",
+      "Saved ladder-hard-45-plan.svg and ladder-hard-45-key.svg (71 moves).",
+    ),
+    (
+      "--book 0,2,0 --seed 34 --two-sided",
+      """
+        1. medium, seed 34, 43 moves, key on page 5
+        2. medium, seed 35, 45 moves, key on page 6
+        Ladders for puzzles 1 to 2 are on page 9.
+        Saved ladder-book-0-2-0-seed-34-two-sided.html (9 pages).
+        """,
+    ),
+  )
+  with_tool(() => {
+    ran = run_command(options)
+    expect ran.exit_code == 0 and ran.stdout == "{output}\n" and ran.stderr == ""
+  })
+}
+
 // The one box whose heading takes in this puzzle.
 fn box_for(page: Picture, puzzle: Int) -> Picture {
   boxes =

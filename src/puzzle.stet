@@ -205,7 +205,8 @@ pub proof fn key_cannot_be_beaten(puzzle: Puzzle, route: List<Step>) {
   begins_with_a_way_out(puzzle.plan, route, 0)
 }
 
-// Returns none unless the ladder can get out, and only by turning in a side room.
+// Returns none unless the ladder can get out, and only by turning in a side room. The hints name
+// only side rooms, so it's none too if the key turns in any other room that the walks avoid.
 pub fn Puzzle.of(take plan: Plan) -> Puzzle? {
   require plan.is_well_formed()
 
@@ -220,7 +221,17 @@ pub fn Puzzle.of(take plan: Plan) -> Puzzle? {
   }
 
   if side_rooms.is_empty() { return none }
+  if plan.rooms.any(room => not side_rooms.has(room) and plan.makes_detour(key, room)) {
+    return none
+  }
+
   Puzzle { plan, key, walk, side_rooms }
+}
+
+fn Plan.makes_detour(self, route: [Step], room: Room) -> Bool {
+  claim result == is_detour(self, route, room)
+
+  route.any(step => step.turns_in(@length, room)) and not @is_on_a_walk(room)
 }
 
 // Whether some wall stands between the room and each room that's next to it.
@@ -241,25 +252,29 @@ fn is_divided(floor: Floor, room: Room, other: Room) -> Bool {
 
 // Whether a shortest walk to the mat, from any square under the ladder's start, enters the room.
 fn Plan.is_on_a_walk(self, room: Room) -> Bool {
-  claim if not result { is_avoided(self, room) }
+  claim result != is_avoided(self, room)
 
   @start.area(@length).squares().any(at => @is_on_a_walk_from(standing(at.x, at.y), room))
 }
 
 fn Plan.is_on_a_walk_from(self, from: Pose, room: Room) -> Bool {
-  claim if not result { is_avoided_from(self, from, room) }
+  claim result != is_avoided_from(self, from, room)
 
   from_start = explore(@floor, walker, from)
   from_exit = explore(@floor, walker, @walk_end())
   walk = from_start.route_to(@walk_end()) else return false
-  if is_walked(room, from_start, from_exit, walk.size) { return true }
+  if is_walked(room, from_start, from_exit, walk.size) {
+    proof enters_room(self, from, room, from_start, from_exit, walk)
+    return true
+  }
+
   proof avoids_room(self, from, room, from_start, from_exit, walk.size)
   false
 }
 
 // Whether any walk of `steps` steps from the start to the exit passes through the room.
 fn is_walked(room: Room, from_start: Reach, from_exit: Reach, steps: Size) -> Bool {
-  claim if not result { is_too_far(room, from_start, from_exit, steps) }
+  claim result != is_too_far(room, from_start, from_exit, steps)
 
   for y in room.top..room.bottom {
     for x in room.left..room.right {

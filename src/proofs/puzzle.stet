@@ -54,6 +54,52 @@ proof fn avoids_room(
   }
 }
 
+// If some square of the room isn't too far, a shortest walk goes by way of that square.
+proof fn enters_room(
+  plan: Plan,
+  from: Pose,
+  room: Room,
+  from_start: Reach,
+  from_exit: Reach,
+  shortest: [Step],
+) {
+  require is_walk_from(from_start, plan, from), is_walk_from(from_exit, plan, plan.walk_end())
+  require is_shortest_walk(plan, from, shortest)
+  require not is_too_far(room, from_start, from_exit, shortest.size)
+  claim not is_avoided_from(plan, from, room)
+
+  prove every pose: Pose {
+    if is_in(pose, room) and is_walked_on(pose, from_start, from_exit, shortest.size) {
+      not is_avoided_from(plan, from, room)
+    }
+  } by {
+    spec (there, back) = (from_start.way_to(pose), from_exit.way_to(pose))
+    spec walk = there + retraced(back)
+    search.has_route(from_start, pose)
+    search.has_route(from_exit, pose)
+    joins_up(plan, from, pose, there, back)
+    prove is_shortest_walk(plan, from, walk) and not stays_out(from, walk, room)
+  }
+}
+
+// Two walks that meet, one of them from the exit, make a walk by way of where they meet.
+proof fn joins_up(plan: Plan, from: Pose, pose: Pose, there: [Step], back: [Step]) {
+  spec walk = there + retraced(back)
+
+  require is_route(plan.floor, walker, from, there, pose)
+  require is_route(plan.floor, walker, plan.walk_end(), back, pose)
+
+  claim is_walk(plan, from, walk) and pose_after(from, walk, there.size) == pose
+
+  prove every step in back { search.is_legal(plan.floor, walker, backward(step)) } by {
+    steps_back(plan.floor, step)
+  }
+
+  prove is_walk(plan, pose, retraced(back))
+}
+
+spec fn retraced(walk: [Step]) -> [Step] { walk.reversed().map(step => backward(step)) }
+
 // A walk can be walked backward, so a search from the exit finds each square of it soon enough.
 proof fn walks_back(plan: Plan, from: Pose, from_exit: Reach, walk: [Step], done: Int) {
   require is_walk_from(from_exit, plan, plan.walk_end()),

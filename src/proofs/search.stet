@@ -82,3 +82,38 @@ pub proof fn keeps_up(reach: Reach, route: [Step], goal: Pose, moves: Int) {
 
   if moves > 0 { keeps_up(reach, route, goal, moves - 1) }
 }
+
+// The route by which the search came to a visit.
+spec fn route_of(visits: [Visit], at: Int) -> [Step] {
+  decreases at
+
+  if not (0 < at < visits.size and visits[at].parent < at) { return [] }
+  visit = visits[at]
+  step = Step { from: visits[visit.parent].pose, move: visit.move, to: visit.pose }
+  route_of(visits, visit.parent) + [step]
+}
+
+proof fn leads_to_visit(reach: Reach, at: Int) {
+  spec route = route_of(reach.visits, at)
+
+  require 0 <= at < reach.visits.size
+  decreases at
+
+  claim is_route(reach.floor, reach.mover, reach.start, route, reach.visits[at].pose)
+  claim route.size == reach.visits[at].moves
+
+  if at > 0 { leads_to_visit(reach, reach.visits[at].parent) }
+}
+
+pub spec fn Reach.way_to(self, goal: Pose) -> [Step] {
+  if @visit_of[index(goal)] is some(at) { route_of(@visits, at) } else { [] }
+}
+
+// A pose that the search reached has a route of just the moves that it counted.
+pub proof fn has_route(reach: Reach, goal: Pose) {
+  require reach.moves_to(goal) is not none
+  claim is_route(reach.floor, reach.mover, reach.start, reach.way_to(goal), goal)
+  claim reach.moves_to(goal) is some(moves) and reach.way_to(goal).size == moves
+
+  if reach.visit_of[index(goal)] is some(at) { leads_to_visit(reach, at) }
+}

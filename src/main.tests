@@ -518,6 +518,16 @@ test "a first hint names every room that the key turns in and that no shortest w
   })
 }
 
+test "a key doesn't give a side room away by turning in it at move 1" with scenarios {
+  (level, seed) = each(("easy", 15), ("medium", 16))
+  with_tool(() => {
+    expect run_command("--level {level} --seed {seed}").exit_code == 0
+    turns =
+      words(saved_page("ladder-{level}-{seed}-key.svg")).filter(line => line.contains(", at move "))
+    expect not turns.is_empty() and turns.filter(turn => turn.ends_with(" at move 1")) == []
+  })
+}
+
 test "a seed whose plan is dropped gives its next one that keeps every rule" with scenarios {
   set_time_limit(120s)
   (options, output) = each(

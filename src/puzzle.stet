@@ -75,6 +75,10 @@ pub type Puzzle {
     if is_detour(@plan, @key, room) { @side_rooms.has(room) }
   }
 
+  // The key's first move doesn't give a side room away.
+  claim @key.first() is some(first)
+    and every room in @side_rooms { not first.turns_in(@plan.length, room) }
+
 pub spec fn is_way_out(plan: Plan, route: [Step]) -> Bool {
   leads_to_mat(plan, Mover { length: plan.length }, route)
 }

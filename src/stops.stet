@@ -18,6 +18,9 @@ pub fn of(puzzle: Puzzle) -> List<Stop> {
     is_first_swing(puzzle, stop) and never_misleads(puzzle, stop)
   }
 
+  // A child has to find each stop, so none is just one move from the start.
+  claim every stop in result { stop.from_start > 1 }
+
   // A child who trusts the hints isn't stuck, since the key is a way out that keeps to them.
   claim gets_out_by(puzzle.plan, result, puzzle.key)
 

@@ -16,6 +16,7 @@
 10. Every rule of a single puzzle holds for each puzzle in a book, as printed.
 11. In a two-sided book, cutting out a ladder never cuts into a plan, hint or key.
 12. The hints name every room that the key turns in and that no shortest walk enters, from any square of START.
+13. The key never turns in a side room at its first move.
 
 ## Other rules
 - The ladder may slide left, right, up or down, whichever way it lies.
@@ -23,10 +24,10 @@
 - A room is a side room only if the ladder must turn there. A plan that needs a room only to pass through isn't kept for that.
 - If several walks tie for the shortest, they all count. A room is a side room only if none of them enters it.
 - A room that fails rule 5 or 6 isn't a side room, even if the ladder has to turn in it. It doesn't count toward the level's least number, and the key doesn't tint it or name it as one.
-- A plan is dropped if its key swings in a room that isn't a side room and that no shortest walk enters, even if another way out could do without that room. The seed then gives its next plan that keeps every rule.
+- A plan is dropped if its key swings in a room that isn't a side room and that no shortest walk enters, even if another way out could do without that room. So is one whose key swings in a side room at move 1, even if another way out that's as short doesn't. The seed then gives its next plan that keeps every rule.
 - A room opens onto another wherever the line between them has no wall, even if a pillar stands in the way. Rooms that aren't side rooms may open along a whole wall.
 - The key's dotted trail and its count of steps begin at the left end of START.
-- A swing is "in" the room that holds the middle of the square that it sweeps. One that only brushes a room through a doorway doesn't count.
+- A swing is "in" the room that holds the middle of the square that it sweeps, even if its pivot is outside. One that only brushes a room through a doorway doesn't count.
 - The rooms are joined as a tree, so every side room is in a dead end, and the ladder has to come back from it.
 - A walker steps left, right, up or down, and can reach every square that has no pillar.
 - The ladder is out once one end is on the mat outside the exit.
@@ -43,5 +44,5 @@
 - A two-sided book's plan has no dashed box, so nothing on it looks as if it's to be cut.
 - First hints, and a book's positions under 100, print at 9 points or more. Longer numbers are smaller, and stay clear of their discs' rims.
 - A first hint goes on to another line after every four rooms.
-- A second hint shows the house as the plan does, with START, and no trail or move but its stops. A stop at the first move reads "1 move from START".
+- A second hint shows the house as the plan does, with START, and no trail or move but its stops.
 - A stop's letter is on the middle of its ladder. Where stops are close, it moves along that ladder until it's clear of the other ladders and letters.

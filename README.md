@@ -1,6 +1,6 @@
 # Carry the Ladder Through
 
-Makes mazes for a long, rigid ladder. A child cuts out the paper ladder and steers it across a floor plan to the exit. It slides one square at a time, or swings a quarter turn about either end if there's room. A walker would stroll through, but the ladder has to back into side rooms to turn.
+Makes mazes for a long, rigid ladder. A child cuts out the paper ladder and steers it across a floor plan to the exit. It slides one square at a time, or swings a quarter turn about either end if there's room. A walker would stroll through, but the ladder has to back into side rooms to turn. The whole ladder needn't go in: a swing counts as in the room that holds its middle, even if its pivot is outside.
 
     stet build                                     # writes tmp/main
     tmp/main                                       # a random medium puzzle, in this folder
@@ -60,6 +60,7 @@ The ladder and the key:
 Side rooms, which are the ones that the key tints and the hints name:
 - Every puzzle has a side room, and there's no way out without a swing in each one. A swing is in the room that holds the middle of the square that it sweeps. (`key_cannot_be_beaten`, the claims on `Puzzle`, and `turns_in` and `turning_enters` in src/search.stet)
 - Any other room that the key swings in is entered by a shortest walk from some square of START. A swing whose middle is on the line between two rooms is in neither, so this says nothing of it, and NOTES.md has a question about that. (`is_detour`, in the claims on `Puzzle`)
+- The key's first move isn't a swing in a side room. (the claims on `Puzzle`)
 - No shortest walk to the mat enters a side room, from any square of START. The key's dotted trail is a shortest walk from START's left end. (`is_avoided` and `is_shortest_walk`, in the claims on `Puzzle`)
 - A side room has at least one square's length of wall between it and each room that it opens onto. A pillar doesn't count. (`is_walled`, in the claims on `Puzzle`)
 

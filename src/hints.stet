@@ -85,7 +85,7 @@ fn cell(entry: Entry, number: Int) -> Html {
     (stop, letter) = (all_stops[at], Char(u8('A' + at)))
     letters.push(lettered_disc(letter, spot))
     lines.push("""
-      <text y="{size + 42 + at * line_height}">{letter}: {stop.from_start.with_noun("move", "moves")} from START, {stop.to_go} to go.</text>
+      <text y="{size + 42 + at * line_height}">{letter}: {stop.from_start} moves from START, {stop.to_go} to go.</text>
       """)
   }
 

@@ -547,6 +547,21 @@ test "a seed whose plan is dropped gives its next one that keeps every rule" wit
       "Saved ladder-hard-45-plan.svg and ladder-hard-45-key.svg (71 moves).",
     ),
     (
+      "--level easy --seed 15",
+      "Saved ladder-easy-15-plan.svg and ladder-easy-15-key.svg (32 moves).",
+    ),
+    (
+      "--book 3,2,0 --seed 14",
+      """
+        1. easy, seed 15, 32 moves, key on page 9
+        2. easy, seed 16, 32 moves, key on page 10
+        3. easy, seed 14, 39 moves, key on page 11
+        4. medium, seed 15, 47 moves, key on page 12
+        5. medium, seed 14, 49 moves, key on page 13
+        Saved ladder-book-3-2-0-seed-14.html (14 pages).
+        """,
+    ),
+    (
       "--book 0,2,0 --seed 34 --two-sided",
       """
         1. medium, seed 34, 43 moves, key on page 5

@@ -209,8 +209,9 @@ pub proof fn key_cannot_be_beaten(puzzle: Puzzle, route: List<Step>) {
   begins_with_a_way_out(puzzle.plan, route, 0)
 }
 
-// Returns none unless the ladder can get out, and only by turning in a side room. The hints name
-// only side rooms, so it's none too if the key turns in any other room that the walks avoid.
+// Returns none unless the ladder can get out, and only by turning in a side room. The key mustn't
+// turn in one at its first move, nor in any other room that the walks avoid, since the hints name
+// only side rooms.
 pub fn Puzzle.of(take plan: Plan) -> Puzzle? {
   require plan.is_well_formed()
 
@@ -225,6 +226,7 @@ pub fn Puzzle.of(take plan: Plan) -> Puzzle? {
   }
 
   if side_rooms.is_empty() { return none }
+  if side_rooms.any(room => key[0].turns_in(plan.length, room)) { return none }
   if plan.rooms.any(room => not side_rooms.has(room) and plan.makes_detour(key, room)) {
     return none
   }

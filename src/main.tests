@@ -622,3 +622,25 @@ test "a child with a two-sided book finds ladders that just cover START, and cut
     })
   })
 }
+
+test "a ladder that's cut from a two-sided book says which puzzle it's for" with scenarios {
+  set_time_limit(120s)
+  with_tool(() => {
+    ran = run_command("--book 1,1,1 --seed 13 --two-sided")
+    name = "ladder-book-1-1-1-seed-13-two-sided.html"
+    expect ran.exit_code == 0 and ran.stdout == """
+      1. easy, seed 13, 25 moves, key on page 6
+      2. medium, seed 13, 41 moves, key on page 7
+      3. hard, seed 13, 81 moves, key on page 9
+      Ladders for puzzle 1 are on page 11.
+      Ladders for puzzle 2 are on page 11.
+      Ladders for puzzle 3 are on page 11.
+      Saved {name} (11 pages).
+
+      """
+
+    page = reading.book_pages(read_file("./{name}") else panic("it wasn't saved"))[10][0]
+    expect ladders(page).flat_map(ladder => reading.words_on(page, ladder))
+      == [1, 2, 3].flat_map(puzzle => List.filled(6, "Puzzle {puzzle}"))
+  })
+}

@@ -188,6 +188,11 @@ pub fn marks_in(picture: Picture, box: Patch) -> List<Mark> {
   picture.marks.filter(mark => box.grown(-1).holds(around(mark)))
 }
 
+// All the words that are on a ladder once it's cut out.
+pub fn words_on(picture: Picture, ladder: Mark) -> List<Text> {
+  marks_in(picture, around(ladder)).filter(mark => mark.tag == "text").map(mark => mark.text)
+}
+
 // The rooms' floors, which are painted before the grid.
 pub fn rooms(picture: Picture) -> List<Patch> {
   under = picture.marks[..picture.marks.find(grid(picture)) else panic("there's a grid")]

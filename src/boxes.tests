@@ -1,5 +1,6 @@
+import codec
 import ./maker { Level }
-import ./reading { around, dashed_boxes, marks_in, patch, text_patch, with_text }
+import ./reading { Patch, around, dashed_boxes, hundredths, marks_in, patch, text_patch, with_text }
 import ./svg { Mark, Picture }
 
 // So many easy, medium and hard puzzles. A level's seed makes no difference to its ladder.
@@ -70,6 +71,51 @@ test "three boxes fit on the page, and scissors have 5 mm around each box and ea
     for index, ladder in ladders {
       expect box.holds(ladder.grown(room))
       expect not (ladders[..index] + [heading]).any(other => other.overlaps(ladder.grown(room)))
+    }
+  }
+}
+
+// How light a color such as "#f6b73c" is in black and white, from 0 to 255.
+fn gray(color: Str) -> Int {
+  [red, green, blue] = codec.from_hex(color[1..]) else panic("expected a color")
+  (30 * Int(red) + 59 * Int(green) + 11 * Int(blue)) / 100
+}
+
+// A mark's shape, with its border. Half of that is outside, and half inside.
+fn inked(mark: Mark) -> Patch {
+  around(mark).grown(hundredths(mark.length("stroke-width") / 2.0))
+}
+
+fn filled(mark: Mark) -> Patch {
+  around(mark).grown(-hundredths(mark.length("stroke-width") / 2.0))
+}
+
+test "any heading can be read on any level's ladder, inside its outline and clear of its dots" {
+  set_time_limit(120s)
+  ladder = ladder_for(Entry(each(Level.all), 13).puzzle.plan)
+  for last in 0..30 {
+    for first in 0..=last {
+      box = LadderBox { ladder, first, last }
+      page = svg.read(drawing.page("", box.draw()))[0]
+      expect reading.ladders(page).size == 6
+      for body in reading.ladders(page) {
+        expect reading.words_on(page, body) == [box.heading()]
+        marks = marks_in(page, around(body))
+        [.., ground, words] = marks else panic("it has too few marks")
+
+        // The words are drawn last, in dark ink on a plain, light ground.
+        expect words.text == box.heading() and reading.points(words) >= 7.0
+        expect ground.tag == "rect" and filled(ground).holds(text_patch(words))
+        expect gray(words.get("fill")) < 64 and gray(ground.get("fill")) > 240
+        expect words.get("stroke") == ""
+        expect [ground, words].all(mark => mark.get("opacity") + mark.get("fill-opacity") == "")
+
+        // That's between the dots, where the ladder's sides are straight.
+        [left, right] =
+          marks.filter(mark => mark.get("fill") == "#d1342f") else panic("expected two red dots")
+        expect filled(body).holds(inked(ground))
+        expect inked(left).right < inked(ground).left and inked(ground).right < inked(right).left
+      }
     }
   }
 }

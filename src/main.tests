@@ -177,6 +177,21 @@ test "a one-sided book stays the same, byte for byte" with scenarios {
   })
 }
 
+// These hashes are from before the ladders had words on them.
+test "up to its page of ladders, a two-sided book stays the same, byte for byte" with scenarios {
+  set_time_limit(120s)
+  (counts, seed, hash) = each(
+    ("1,1,1", 13, "02a266a2ca9234174e84c948b9161f06"),
+    ("3,2,0", 0, "bad00e60f5268340d15ecf8de60592f2"),
+  )
+  with_tool(() => {
+    expect run_command("--book {counts} --seed {seed} --two-sided").exit_code == 0
+    book = read_file("./ladder-book-{counts.replace(",", "-")}-seed-{seed}-two-sided.html")
+      else panic("it wasn't saved")
+    expect codec.hex(sha256.sha256(book.cut_text("Ladders to Cut Out").0)).starts_with(hash)
+  })
+}
+
 test "a seed that's picked at random makes the same book again" with scenarios {
   with_tool(() => {
     ran = run_command("--book 2,0,0")
@@ -577,16 +592,15 @@ test "a seed whose plan is dropped gives its next one that keeps every rule" wit
   })
 }
 
-// The one box whose heading takes in this puzzle.
-fn box_for(page: Picture, puzzle: Int) -> Picture {
-  boxes =
-    reading.dashed_boxes(page).map(box => Picture { ..page, marks: reading.marks_in(page, box) })
-  [own] = boxes.filter(box => {
-    range = numbers_in(words([box]).join(" "))
-    range[0] <= puzzle <= range[range.size - 1]
-  }) else panic("expected one box")
-
-  own
+// The ladders whose own words take in this puzzle. Each has to have its box's heading.
+fn ladders_for(page: Picture, puzzle: Int) -> List<svg.Mark> {
+  reading.dashed_boxes(page).flat_map(box => {
+    inside = Picture { ..page, marks: reading.marks_in(page, box) }
+    heading = words([inside])[0]
+    expect ladders(inside).all(ladder => reading.words_on(inside, ladder) == [heading])
+    range = numbers_in(heading)
+    if range[0] <= puzzle <= range[range.size - 1] { ladders(inside) } else { [] }
+  })
 }
 
 fn printed_size(ladder: svg.Mark) -> List<Int> {
@@ -610,7 +624,7 @@ test "a child with a two-sided book finds ladders that just cover START, and cut
       expect ran.stdout.contains(" are on page {number}.\n")
 
       start = printed_size(child.start_of(pages[at][0]))
-      cut_outs = ladders(box_for(pages[number - 1][0], at + 1))
+      cut_outs = ladders_for(pages[number - 1][0], at + 1)
       expect cut_outs.map(ladder => printed_size(ladder)) == List.filled(6, start)
     }
 

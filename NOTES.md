@@ -17,6 +17,7 @@
 11. In a two-sided book, cutting out a ladder never cuts into a plan, hint or key.
 12. The hints name every room that the key turns in and that no shortest walk enters, from any square of START.
 13. The key never turns in a side room at its first move.
+14. Every ladder cut from a two-sided book names just the puzzles of its box, and fits each of their plans.
 
 ## Other rules
 - The ladder may slide left, right, up or down, whichever way it lies.
@@ -41,6 +42,7 @@
 - A browser prints one side of a sheet for each page of a book, on A4 or US Letter, with none added or cut off. Every page shows its number, from 1, and every page of a key names its puzzle.
 - In a two-sided book, each level gets its own box of ladders and its own printed line. Medium and hard don't share one, though both ladders are 4 squares long.
 - Boxes of ladders go shorter first by squares, and not by millimeters, which is also the puzzles' order.
+- On the page "Ladders to Cut Out", a ladder's words are 7 points or more, in dark ink on a white plate. The plate covers the rungs, and is inside the outline and clear of both red dots. No other ladder has one.
 - A two-sided book's plan has no dashed box, so nothing on it looks as if it's to be cut.
 - First hints, and a book's positions under 100, print at 9 points or more. Longer numbers are smaller, and stay clear of their discs' rims.
 - A first hint goes on to another line after every four rooms.

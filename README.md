@@ -47,7 +47,7 @@ Each level takes the book's seed and those that follow, with 0 after 4294967295.
     Ladders for puzzle 2 are on page 9.
     Saved ladder-book-1-0-1-seed-13-two-sided.html (9 pages).
 
-Each plan gives the page of its ladder. That's the last one, **Ladders to Cut Out**, which has a dashed box of six ladders for each level in the book, headed by the puzzles that they fit. Medium and hard ladders are both 4 squares long, but a hard plan's squares are smaller, so one can't stand in for the other.
+Each plan gives the page of its ladder. That's the last one, **Ladders to Cut Out**, which has a dashed box of six ladders for each level in the book, headed by the puzzles that they fit. Each ladder carries that heading too, such as "Puzzles 1 to 3", so it can be matched to its plans once it's cut out. Medium and hard ladders are both 4 squares long, but a hard plan's squares are smaller, so one can't stand in for the other.
 
 The last page's number is odd, so its back is empty. If that takes a blank page before it, print that one too. Every other page has the same number as in the one-sided book.
 
@@ -69,7 +69,7 @@ Books:
 - In a two-sided book, the page of ladders is last, and no other page is on its sheet. That the plans have nothing left to cut out is only tested. (the claims on `Book` and `add_ladders` in src/book.stet)
 - Each puzzle has just one box of ladders, which is for its ladder's length and its house's size. Puzzles in a row that take the same ladder share a box. (the claims on `of` in src/boxes.stet)
 
-All of this is proved of what the program works out, before it draws anything. **What's on the paper is only tested,** including the walls, the hints' words, the page numbers, the size of a ladder to cut out, and that each page prints on one side of a sheet.
+All of this is proved of what the program works out, before it draws anything. **What's on the paper is only tested,** including the walls, the hints' words, the page numbers, the size of a ladder to cut out and the words on it, and that each page prints on one side of a sheet.
 
 The proofs use the program's own measurements of the ladder, walls, pillars and rooms. They assume that a slide covers a rectangle and a swing a quarter disc, each with a border of half the ladder's width.
 
@@ -87,10 +87,11 @@ The proofs use the program's own measurements of the ladder, walls, pillars and 
 - Side rooms are dead ends, so the ladder has to come back out, and a walker can reach every free square.
 - The maker finishes, and a seed gives the same puzzle each time.
 - The pages are saved in the folder after `--out`, even if it's reached by a link.
-- A single puzzle's output and pages are what earlier versions saved, byte for byte, for four puzzles. Three one-sided books are what they were before `--two-sided`.
+- A single puzzle's output and pages are what earlier versions saved, byte for byte, for four puzzles. So are three one-sided books, and two two-sided ones up to their last page.
 - A book has the right puzzles in the right order. Its plans, maps, summaries and panels are those of the single pages, for seven puzzles, including the two hard ones above.
 - Every page number leads to the right page, every hint and key shows its own house, and the printed hints don't mislead. For four books, one of them two-sided, a solver that's given only the saved file follows each plan's page numbers, then searches to and from each stop, and follows the key.
-- A two-sided book has the one-sided book's pages, except that each plan gives its ladder's page in place of the box. For five saved books, that page has six ladders for each puzzle that just cover its START, and its sheet has no plan, hint or key. Three boxes fit on the page, with 5 mm around each ladder.
+- A two-sided book has the one-sided book's pages, except that each plan gives its ladder's page in place of the box. For five saved books, that page has six ladders that name each puzzle and just cover its START, and its sheet has no plan, hint or key. Three boxes fit on the page, with 5 mm around each ladder.
+- Any box's heading is 7 points or more on any level's ladder, dark on white, inside the outline and clear of both dots. This goes by the letter widths of DejaVu Sans.
 - A second hint draws the right swings and letters, for 102 puzzles. However two stops' ladders lie, each letter is clear of the other letter and ladder.
 - First hints and positions under 100 are 9 points or more, longer numbers clear their discs' rims, and a page's headings and lines don't run into each other. This goes by the letter widths of DejaVu Sans. 30 first hints fit with up to eight side rooms each, and the most seen in a puzzle is five (hard seed 1208396417).
 - Chromium prints one side for each page of a book of 30, with or without `--two-sided`, on A4 and on US Letter. That's to a PDF, and no printer or other browser is tried. slow/largest.sh, which the gate doesn't run, does the same for 30 hard puzzles.

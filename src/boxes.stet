@@ -68,8 +68,9 @@ pub fn draw(entries: [Entry]) -> Html {
     """
 }
 
+// Each ladder carries the heading too, since the box is left behind when they're cut out.
 fn LadderBox.draw(self) -> Html {
-  ladders = [100, 180].flat_map(y => [130, 360, 590].map(x => @ladder.draw(x, y)))
+  ladders = [100, 180].flat_map(y => [130, 360, 590].map(x => @ladder.draw(x, y, @heading())))
   """
     <rect width="720" height="{box_height}" rx="10" fill="none" stroke="{ink}" stroke-dasharray="7 5"/>
     <text x="360" y="42" font-size="18" font-weight="bold" text-anchor="middle">{@heading()}</text>

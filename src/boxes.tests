@@ -26,12 +26,15 @@ test "each level that a book has gets a box, which is headed by its puzzles" {
   )
   page = page_of(entries_of(counts))
   texts = dashed_boxes(page).flat_map(box => marks_in(page, box).filter(mark => mark.tag == "text"))
-  expect texts.map(mark => mark.text) == headings
+
+  // Each heading is over its box, and on each of its six ladders.
+  expect texts.map(mark => mark.text) == headings.flat_map(heading => List.filled(7, heading))
 }
 
-// How each ladder in a box looks, wherever it lies. A ladder's marks are its body, holes and dots.
+// How each ladder in a box looks under any plate, wherever it lies. A ladder's marks are its body,
+// holes and dots.
 fn looks(marks: [Mark]) -> List<List<(Text, Text, List<(Int, Int)>)>> {
-  marks.filter(mark => mark.tag != "text").chunks(4).map(ladder => {
+  marks.filter(mark => mark.tag != "text" and mark.get("fill") != "white").chunks(4).map(ladder => {
     corner = ladder[0].lines[0][0]
     ladder.map(mark => {
       spots = mark.lines.flat_map(line => line)
@@ -65,8 +68,10 @@ test "three boxes fit on the page, and scissors have 5 mm around each box and ea
     expect not (boxes[..at] + [title]).any(other => other.overlaps(box.grown(room)))
 
     inside = Picture { ..page, marks: marks_in(page, box) }
-    heading = text_patch(reading.only(inside.marks.filter(mark => mark.tag == "text")))
     ladders = reading.ladders(inside).map(ladder => around(ladder))
+    texts = inside.marks.filter(mark => mark.tag == "text").map(mark => text_patch(mark))
+    [heading] = texts.filter(text => not ladders.any(ladder => ladder.holds(text)))
+      else panic("expected one heading")
     expect ladders.size == 6 and box.holds(heading)
     for index, ladder in ladders {
       expect box.holds(ladder.grown(room))
@@ -77,6 +82,7 @@ test "three boxes fit on the page, and scissors have 5 mm around each box and ea
 
 // How light a color such as "#f6b73c" is in black and white, from 0 to 255.
 fn gray(color: Str) -> Int {
+  if color == "white" { return 255 }
   [red, green, blue] = codec.from_hex(color[1..]) else panic("expected a color")
   (30 * Int(red) + 59 * Int(green) + 11 * Int(blue)) / 100
 }

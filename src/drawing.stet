@@ -61,6 +61,17 @@ pub fn wooden_ladder(length: Length) -> Html {
     """
 }
 
+// A plate to go over a wooden ladder's rungs, between its dots. "Puzzles 11 to 30" just fits, and
+// prints at 8 points on a hard ladder, which is the smallest.
+pub fn name_plate(length: Length, words: Str) -> Html {
+  span = (length - 1) * square_size
+  size = F64(span) / 10.0
+  """
+    <rect x="3" y="-4" width="{span - 6}" height="8" fill="white" stroke="#7a4a12" stroke-width="0.6"/>
+    <text x="{span / 2}" y="{(0.35 * size).to_fixed(1)}" font-size="{size}" text-anchor="middle">{words}</text>
+    """
+}
+
 pub fn placed(pose: Pose, shape: Html) -> Html {
   at = first_end(pose)
   angle = if pose.axis == :down { 90 } else { 0 }

@@ -21,11 +21,12 @@ pub fn ladder_for(plan: Plan) -> PaperLadder {
 // up one more square, on the right or at the bottom.
 fn PaperLadder.scale(self) -> F64 { 720.0 / F64((@house_size + 1) * square_size) }
 
-// Draws it with its middle at (x, y).
-pub fn PaperLadder.draw(self, x: Int, y: Int) -> Html {
+// Draws it with its middle at (x, y), and with any `label` written on it.
+pub fn PaperLadder.draw(self, x: Int, y: Int, label: Str? = none) -> Html {
+  plate: Html = if label is some(words) { drawing.name_plate(@length, words) } else { "" }
   left = F64(x) - @scale() * F64((@length - 1) * square_size) / 2.0
   """
-    <g transform="translate({left.to_fixed(1)} {y}) scale({@scale().to_fixed(3)})">{wooden_ladder(@length)}</g>
+    <g transform="translate({left.to_fixed(1)} {y}) scale({@scale().to_fixed(3)})">{wooden_ladder(@length)}{plate}</g>
     """
 }
 

@@ -45,6 +45,7 @@
 - On the page "Ladders to Cut Out", a ladder's words are 7 points or more, in dark ink on a white plate. The plate covers the rungs, and is inside the outline and clear of both red dots. No other ladder has one.
 - A two-sided book's plan has no dashed box, so nothing on it looks as if it's to be cut.
 - First hints, and a book's positions under 100, print at 9 points or more. Longer numbers are smaller, and stay clear of their discs' rims.
+- A single key is one page, however small that makes its numbers.
 - A first hint goes on to another line after every four rooms.
 - A second hint shows the house as the plan does, with START, and no trail or move but its stops.
 - A stop's letter is on the middle of its ladder. Where stops are close, it moves along that ladder until it's clear of the other ladders and letters.

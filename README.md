@@ -13,6 +13,8 @@ Without `--book`, each run saves two SVG pages, which fit on A4 or US Letter. Op
 - `ladder-easy-7-plan.svg` has the floor plan, the rules, and ladders to cut out at the plan's scale.
 - `ladder-easy-7-key.svg` has a map of the route, and then the route in stages, with every position numbered and the area of every swing shaded.
 
+A single key is always one page, so a hard one's numbers can be under 6 points. `--book 0,0,1` with the same seed gives the same puzzle with larger ones. The 9 points promised below are for books only.
+
 | Level | House | Ladder | Side rooms needed | Moves | Time to make |
 |-|-|-|-|-|-|
 | easy | 10 by 10 | 3 squares | at least 1 | at least 22 | a moment |
@@ -93,7 +95,8 @@ The proofs use the program's own measurements of the ladder, walls, pillars and 
 - A two-sided book has the one-sided book's pages, except that each plan gives its ladder's page in place of the box. For five saved books, that page has six ladders that name each puzzle and just cover its START, and its sheet has no plan, hint or key. Three boxes fit on the page, with 5 mm around each ladder.
 - Any box's heading is 7 points or more on any level's ladder, dark on white, inside the outline and clear of both dots. This goes by the letter widths of DejaVu Sans.
 - A second hint draws the right swings and letters, for 102 puzzles. However two stops' ladders lie, each letter is clear of the other letter and ladder.
-- First hints and positions under 100 are 9 points or more, longer numbers clear their discs' rims, and a page's headings and lines don't run into each other. This goes by the letter widths of DejaVu Sans. 30 first hints fit with up to eight side rooms each, and the most seen in a puzzle is five (hard seed 1208396417).
+- In a book, first hints and positions under 100 are 9 points or more, longer numbers clear their discs' rims, and a page's headings and lines don't run into each other. This goes by the letter widths of DejaVu Sans. 30 first hints fit with up to eight side rooms each, and the most seen in a puzzle is five (hard seed 1208396417).
+- Hard seed 836099's single key has numbers under 6 points, and its book has larger ones.
 - Chromium prints one side for each page of a book of 30, with or without `--two-sided`, on A4 and on US Letter. That's to a PDF, and no printer or other browser is tried. slow/largest.sh, which the gate doesn't run, does the same for 30 hard puzzles.
 
 ## The code

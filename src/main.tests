@@ -543,6 +543,36 @@ test "a key doesn't give a side room away by turning in it at move 1" with scena
   })
 }
 
+// The size in points of each position's number, in the order that the pictures have them.
+fn position_sizes(pictures: [Picture]) -> List<(Int, F64)> {
+  marks =
+    pictures.flat_map(picture => picture.marks.filter(mark => mark.get("class") == "position"))
+  marks.filter_map(mark => (try mark.text.to_int(), reading.points(mark)))
+}
+
+test "a single hard key's numbers can be under 6 points, and a book of that puzzle has larger ones"
+    with scenarios {
+  set_time_limit(120s)
+  with_tool(() => {
+    expect run_command("--level hard --seed 836099").stdout
+      == "Saved ladder-hard-836099-plan.svg and ladder-hard-836099-key.svg (109 moves).\n"
+    expect run_command("--book 0,0,1 --seed 836099").exit_code == 0
+    pages = reading.book_pages(
+      read_file("./ladder-book-0-0-1-seed-836099.html") else panic("it wasn't saved")
+    )
+
+    key = saved_page("ladder-hard-836099-key.svg")
+    expect walls(in_squares(pages[0][0])) == walls(in_squares(key[1]))
+
+    (single, in_book) = (position_sizes(key), pages.flat_map(page => position_sizes(page)))
+    expect single.last()?.0 == 109 and in_book.size == single.size
+    for at, (position, size) in single {
+      expect size < 6.0 and in_book[at].0 == position and in_book[at].1 > size
+      expect position >= 100 or in_book[at].1 >= 9.0
+    }
+  })
+}
+
 test "a seed whose plan is dropped gives its next one that keeps every rule" with scenarios {
   set_time_limit(120s)
   (options, output) = each(

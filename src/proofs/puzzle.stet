@@ -74,11 +74,9 @@ proof fn enters_room(
     }
   } by {
     spec (there, back) = (from_start.way_to(pose), from_exit.way_to(pose))
-    spec walk = there + retraced(back)
     search.has_route(from_start, pose)
     search.has_route(from_exit, pose)
     joins_up(plan, from, pose, there, back)
-    prove is_shortest_walk(plan, from, walk) and not stays_out(from, walk, room)
   }
 }
 
@@ -91,11 +89,7 @@ proof fn joins_up(plan: Plan, from: Pose, pose: Pose, there: [Step], back: [Step
 
   claim is_walk(plan, from, walk) and pose_after(from, walk, there.size) == pose
 
-  prove every step in back { search.is_legal(plan.floor, walker, backward(step)) } by {
-    steps_back(plan.floor, step)
-  }
-
-  prove is_walk(plan, pose, retraced(back))
+  prove every step in back { search.is_legal(plan.floor, walker, backward(step)) }
 }
 
 spec fn retraced(walk: [Step]) -> [Step] { walk.reversed().map(step => backward(step)) }

@@ -125,6 +125,23 @@ pub fn Board.fewest_moves_until(self, is_there: fn((Spot, Spot)) -> Bool) -> Int
   moves
 }
 
+// Follows a key's panels, and checks that they get the ladder out in so many moves.
+pub fn expect_way_out(board: Board, panels: [Picture], fewest: Int) {
+  var ladder = board.start, moves = 0
+  for panel in panels {
+    // A panel begins where the one before it ended, and draws its last position twice.
+    drawn = reading.ladders(reading.in_squares(panel)).map(mark => ends_of(mark))
+    expect place_of(drawn[0]) == place_of(ladder)
+    for next in drawn[1..drawn.size - 1] {
+      expect board.next(ladder).any(ends => place_of(ends) == place_of(next))
+      ladder = next
+      moves += 1
+    }
+  }
+
+  expect board.is_out(ladder) and moves == fewest
+}
+
 // The square in this column and row.
 fn square_at(x: Int, y: Int) -> Patch {
   Patch { left: 100 * x, top: 100 * y, right: 100 * x + 100, bottom: 100 * y + 100 }
@@ -158,7 +175,7 @@ fn can_step(walls: [Patch], from: Patch, to: Patch) -> Bool {
 }
 
 // Every square of every shortest walk from this one to the mat.
-pub fn walked_squares(paper: Picture, from: Patch) -> Set<Patch> {
+fn walked_squares(paper: Picture, from: Patch) -> Set<Patch> {
   (walls, mat) = (reading.walls(paper), reading.mat(paper))
 
   // For each square that's been reached, the squares of all the shortest walks to it.
@@ -179,6 +196,13 @@ pub fn walked_squares(paper: Picture, from: Patch) -> Set<Patch> {
   }
 
   ways[mat]
+}
+
+// The rooms that a key's map turns in, and that no shortest walk from any square of START enters.
+pub fn turns_off_the_walks(paper: Picture, map: Picture) -> Set<Patch> {
+  start = squares_under(reading.around(start_of(paper)))
+  walked = start.flat_map(from => walked_squares(paper, from).keys())
+  Set.of(reading.rooms_turned_in(map).filter(room => not walked.any(square => room.holds(square))))
 }
 
 // Whether there's ink all along the line between two squares. A pillar stops short of that line.

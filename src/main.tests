@@ -3,7 +3,7 @@ import codec
 import sha256
 import server/scenarios { main_host, read_file, run_command, write_file }
 import ./child { Board, ends_of, place_of }
-import ./reading { Patch, around, in_squares, ladders, walls, words }
+import ./reading { BackPages, around, in_squares, ladders, numbers_in, walls, words }
 import ./samples
 import ./svg { Picture }
 
@@ -89,22 +89,6 @@ fn saved_page(name: Str) -> List<Picture> {
   svg.read(read_file("./{name}") else panic("it wasn't saved"))
 }
 
-fn expect_way_out(board: Board, panels: [Picture], fewest: Int) {
-  var ladder = board.start, moves = 0
-  for panel in panels {
-    // A panel begins where the one before it ended, and draws its last position twice.
-    drawn = ladders(in_squares(panel)).map(mark => ends_of(mark))
-    expect place_of(drawn[0]) == place_of(ladder)
-    for next in drawn[1..drawn.size - 1] {
-      expect board.next(ladder).any(ends => place_of(ends) == place_of(next))
-      ladder = next
-      moves += 1
-    }
-  }
-
-  expect board.is_out(ladder) and moves == fewest
-}
-
 test "a child with just the saved pages can follow the key, and finds no shorter way"
     with scenarios {
   set_time_limit(120s)
@@ -119,7 +103,7 @@ test "a child with just the saved pages can follow the key, and finds no shorter
     expect paper.marks.any(mark => mark.text.ends_with("in {fewest} moves?"))
     expect key_pictures[0].marks.any(mark => mark.text.starts_with("The fewest moves: {fewest},"))
 
-    expect_way_out(board, key_pictures[2..], fewest)
+    child.expect_way_out(board, key_pictures[2..], fewest)
   })
 }
 
@@ -141,10 +125,7 @@ test "on the saved pages, side rooms have walls, and are just where the key turn
       expect lengths.all(length => length >= 1)
     }
 
-    walked = start.flat_map(from => child.walked_squares(paper, from).keys())
-    turned_in = reading.rooms_turned_in(in_squares(key[1]))
-    expect Set.of(turned_in.filter(room => not walked.any(square => room.holds(square))))
-      == Set.of(side_rooms)
+    expect child.turns_off_the_walks(paper, in_squares(key[1])) == Set.of(side_rooms)
   })
 }
 
@@ -416,59 +397,6 @@ test "the help explains --two-sided, even beside it" with scenarios {
   })
 }
 
-// Each whole number in a line of text.
-fn numbers_in(line: Str) -> List<Int> {
-  line.words().filter_map(word => word.trim_chars(ascii_set(".,:")).to_int())
-}
-
-// The book's pages that a plan sends a child to, by the numbers that are printed on them.
-data BackPages { first_hints: List<Picture>, second_hints: List<Picture>, key: List<List<Picture>> }
-
-fn back_pages(pages: [List<Picture>], plan: [Picture], title: Str) -> BackPages {
-  references = words(plan).first_where(line => line.starts_with("First hint: "))
-    else panic("no pages are given")
-  [first, second, answer] = numbers_in(references).map(number => {
-    pages.find_where(page => words(page).has("Page {number}")) else panic("there's no such page")
-  }) else panic("expected three pages")
-
-  // A box of ladders can have the puzzle's title too.
-  key = pages[answer..].filter(
-    page => words(page).has(title) and not words(page).has("Ladders to Cut Out")
-  )
-  expect words(pages[first]).has("First Hints") and words(pages[second]).has("Second Hints")
-  expect words(pages[answer]).has("The Key") and key == pages[answer..answer + key.size]
-  BackPages { first_hints: pages[first], second_hints: pages[second], key }
-}
-
-// The lines from a puzzle's title up to the next one.
-fn lines_under(page: [Picture], title: Str) -> List<Text> {
-  lines = words(page)
-  rest = lines[(lines.find(title) else panic("it isn't on that page")) + 1..]
-  copy rest[
-    ..rest.find_where(line => line.starts_with("Puzzle ") or line.starts_with("Page "))
-      else panic("a page ends with its number")
-  ]
-}
-
-// The rooms of a plan that its first hint names.
-fn hinted_rooms(first_hints: [Picture], title: Str, paper: Picture) -> List<Patch> {
-  hint = lines_under(first_hints, title).join(" ")
-  hint.trim_prefix("Turn in the ").trim_suffix(".").split_text(", then the ").map(room => {
-    name_at = around(reading.with_text(paper, room))
-    reading.rooms(paper).first_where(each => each.holds(name_at)) else panic("it's in no room")
-  })
-}
-
-// The house that's just below a puzzle's title.
-fn house_under(page: [Picture], title: Str) -> Picture {
-  at = reading.with_text(page[0], title).middle()
-  below = svg.Spot { x: at.x + 20.0, y: at.y + 20.0 }
-  in_squares(
-    page[1..].first_where(house => reading.patch(house.frame).distance_to(below) == 0.0)
-      else panic("it has no house")
-  )
-}
-
 test "a child with just a book finds each puzzle's own hints and key, and no hint misleads"
     with scenarios {
   set_time_limit(120s)
@@ -483,7 +411,7 @@ test "a child with just a book finds each puzzle's own hints and key, and no hin
 
     for at, line in printed[..printed.size - 1].filter(line => not line.starts_with("Ladders ")) {
       (title, paper) = ("Puzzle {at + 1}", in_squares(pages[at][0]))
-      BackPages { first_hints, second_hints, key } = back_pages(pages, pages[at], title)
+      BackPages { first_hints, second_hints, key } = reading.back_pages(pages, pages[at], title)
       board = Board(paper)
       fewest = board.fewest_moves() else panic("there's no way out")
       [number, own_seed, moves, key_page] = numbers_in(line) else panic("expected four numbers")
@@ -491,16 +419,16 @@ test "a child with just a book finds each puzzle's own hints and key, and no hin
       expect words(pages[at]).has(title)
         and words(pages[at]).any(text => text.ends_with("seed {own_seed}"))
 
-      hint = house_under(second_hints, title)
+      hint = reading.house_under(second_hints, title)
       pictures = key.flat_map(page => page[1..])
       expect pictures.all(picture => walls(in_squares(picture)) == walls(paper))
       expect walls(hint) == walls(paper) and reading.mat(hint) == reading.mat(paper)
-      expect_way_out(board, pictures[1..], fewest)
+      child.expect_way_out(board, pictures[1..], fewest)
 
       // The first hint's rooms are the key's side rooms, and each has the swing of its stop.
-      rooms = hinted_rooms(first_hints, title, paper)
+      rooms = reading.hinted_rooms(first_hints, title, paper)
       expect Set.of(rooms) == Set.of(reading.side_rooms(key[0]))
-      (stops, lines) = (ladders(hint)[1..], lines_under(second_hints, title))
+      (stops, lines) = (ladders(hint)[1..], reading.lines_under(second_hints, title))
       sweeps = hint.marks.filter(mark => mark.get("class") == "sweep")
       expect stops.size == lines.size == rooms.size
       for index, stop in stops {
@@ -523,13 +451,10 @@ test "a first hint names every room that the key turns in and that no shortest w
     expect run_command("--book {counts} --seed {seed}").exit_code == 0
     name = "ladder-book-{counts.replace(",", "-")}-seed-{seed}.html"
     pages = reading.book_pages(read_file("./{name}") else panic("it wasn't saved"))
-    BackPages { first_hints, key, .. } = back_pages(pages, pages[0], "Puzzle 1")
+    BackPages { first_hints, key, .. } = reading.back_pages(pages, pages[0], "Puzzle 1")
     paper = in_squares(pages[0][0])
-    start = child.squares_under(around(child.start_of(paper)))
-    walked = start.flat_map(from => child.walked_squares(paper, from).keys())
-    turned_in = reading.rooms_turned_in(in_squares(key[0][1]))
-    expect Set.of(turned_in.filter(room => not walked.any(square => room.holds(square))))
-      == Set.of(hinted_rooms(first_hints, "Puzzle 1", paper))
+    expect child.turns_off_the_walks(paper, in_squares(key[0][1]))
+      == Set.of(reading.hinted_rooms(first_hints, "Puzzle 1", paper))
   })
 }
 
@@ -541,13 +466,6 @@ test "a key doesn't give a side room away by turning in it at move 1" with scena
       words(saved_page("ladder-{level}-{seed}-key.svg")).filter(line => line.contains(", at move "))
     expect not turns.is_empty() and turns.filter(turn => turn.ends_with(" at move 1")) == []
   })
-}
-
-// The size in points of each position's number, in the order that the pictures have them.
-fn position_sizes(pictures: [Picture]) -> List<(Int, F64)> {
-  marks =
-    pictures.flat_map(picture => picture.marks.filter(mark => mark.get("class") == "position"))
-  marks.filter_map(mark => (try mark.text.to_int(), reading.points(mark)))
 }
 
 test "a single hard key's numbers can be under 6 points, and a book of that puzzle has larger ones"
@@ -564,7 +482,8 @@ test "a single hard key's numbers can be under 6 points, and a book of that puzz
     key = saved_page("ladder-hard-836099-key.svg")
     expect walls(in_squares(pages[0][0])) == walls(in_squares(key[1]))
 
-    (single, in_book) = (position_sizes(key), pages.flat_map(page => position_sizes(page)))
+    (single, in_book) =
+      (reading.position_sizes(key), pages.flat_map(page => reading.position_sizes(page)))
     expect single.last()?.0 == 109 and in_book.size == single.size
     for at, (position, size) in single {
       expect size < 6.0 and in_book[at].0 == position and in_book[at].1 > size
@@ -622,21 +541,6 @@ test "a seed whose plan is dropped gives its next one that keeps every rule" wit
   })
 }
 
-// The ladders whose own words take in this puzzle. Each has to have its box's heading.
-fn ladders_for(page: Picture, puzzle: Int) -> List<svg.Mark> {
-  reading.dashed_boxes(page).flat_map(box => {
-    inside = Picture { ..page, marks: reading.marks_in(page, box) }
-    heading = words([inside])[0]
-    expect ladders(inside).all(ladder => reading.words_on(inside, ladder) == [heading])
-    range = numbers_in(heading)
-    if range[0] <= puzzle <= range[range.size - 1] { ladders(inside) } else { [] }
-  })
-}
-
-fn printed_size(ladder: svg.Mark) -> List<Int> {
-  ["width", "height", "rx"].map(name => reading.hundredths(ladder.length(name)))
-}
-
 test "a child with a two-sided book finds ladders that just cover START, and cuts into nothing else"
     with scenarios {
   set_time_limit(120s)
@@ -653,9 +557,9 @@ test "a child with a two-sided book finds ladders that just cover START, and cut
       [number] = numbers_in(note) else panic("expected one page")
       expect ran.stdout.contains(" are on page {number}.\n")
 
-      start = printed_size(child.start_of(pages[at][0]))
-      cut_outs = ladders_for(pages[number - 1][0], at + 1)
-      expect cut_outs.map(ladder => printed_size(ladder)) == List.filled(6, start)
+      start = reading.printed_size(child.start_of(pages[at][0]))
+      cut_outs = reading.ladders_for(pages[number - 1][0], at + 1)
+      expect cut_outs.map(ladder => reading.printed_size(ladder)) == List.filled(6, start)
     }
 
     // Scissors go through both sides of a sheet.

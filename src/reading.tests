@@ -226,6 +226,85 @@ pub fn rooms_turned_in(picture: Picture) -> List<Patch> {
   })
 }
 
+// The size in points of each position's number, in the order that the pictures have them.
+pub fn position_sizes(pictures: [Picture]) -> List<(Int, F64)> {
+  marks =
+    pictures.flat_map(picture => picture.marks.filter(mark => mark.get("class") == "position"))
+  marks.filter_map(mark => (try mark.text.to_int(), points(mark)))
+}
+
+pub fn printed_size(ladder: Mark) -> List<Int> {
+  ["width", "height", "rx"].map(name => hundredths(ladder.length(name)))
+}
+
+// Each whole number in a line of text.
+pub fn numbers_in(line: Str) -> List<Int> {
+  line.words().filter_map(word => word.trim_chars(ascii_set(".,:")).to_int())
+}
+
+// The book's pages that a plan sends a child to, by the numbers that are printed on them.
+pub data BackPages {
+  first_hints: List<Picture>,
+  second_hints: List<Picture>,
+  key: List<List<Picture>>,
+}
+
+pub fn back_pages(pages: [List<Picture>], plan: [Picture], title: Str) -> BackPages {
+  references = words(plan).first_where(line => line.starts_with("First hint: "))
+    else panic("no pages are given")
+  [first, second, answer] = numbers_in(references).map(number => {
+    pages.find_where(page => words(page).has("Page {number}")) else panic("there's no such page")
+  }) else panic("expected three pages")
+
+  // A box of ladders can have the puzzle's title too.
+  key = pages[answer..].filter(
+    page => words(page).has(title) and not words(page).has("Ladders to Cut Out")
+  )
+  expect words(pages[first]).has("First Hints") and words(pages[second]).has("Second Hints")
+  expect words(pages[answer]).has("The Key") and key == pages[answer..answer + key.size]
+  BackPages { first_hints: pages[first], second_hints: pages[second], key }
+}
+
+// The lines from a puzzle's title up to the next one.
+pub fn lines_under(page: [Picture], title: Str) -> List<Text> {
+  lines = words(page)
+  rest = lines[(lines.find(title) else panic("it isn't on that page")) + 1..]
+  copy rest[
+    ..rest.find_where(line => line.starts_with("Puzzle ") or line.starts_with("Page "))
+      else panic("a page ends with its number")
+  ]
+}
+
+// The rooms of a plan that its first hint names.
+pub fn hinted_rooms(first_hints: [Picture], title: Str, paper: Picture) -> List<Patch> {
+  hint = lines_under(first_hints, title).join(" ")
+  hint.trim_prefix("Turn in the ").trim_suffix(".").split_text(", then the ").map(room => {
+    name_at = around(with_text(paper, room))
+    rooms(paper).first_where(each => each.holds(name_at)) else panic("it's in no room")
+  })
+}
+
+// The house that's just below a puzzle's title.
+pub fn house_under(page: [Picture], title: Str) -> Picture {
+  at = with_text(page[0], title).middle()
+  below = Spot { x: at.x + 20.0, y: at.y + 20.0 }
+  in_squares(
+    page[1..].first_where(house => patch(house.frame).distance_to(below) == 0.0)
+      else panic("it has no house")
+  )
+}
+
+// The ladders whose own words take in this puzzle. Each has to have its box's heading.
+pub fn ladders_for(page: Picture, puzzle: Int) -> List<Mark> {
+  dashed_boxes(page).flat_map(box => {
+    inside = Picture { ..page, marks: marks_in(page, box) }
+    heading = words([inside])[0]
+    expect ladders(inside).all(ladder => words_on(inside, ladder) == [heading])
+    range = numbers_in(heading)
+    if range[0] <= puzzle <= range[range.size - 1] { ladders(inside) } else { [] }
+  })
+}
+
 // The rest says where things belong. Its sizes are from NOTES.md, and not from the code.
 
 pub fn room_patch(room: Room) -> Patch {

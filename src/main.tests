@@ -3,9 +3,10 @@ import codec
 import sha256
 import server/scenarios { main_host, read_file, run_command, write_file }
 import ./child { Board, ends_of, place_of }
+import ./maker { Level }
 import ./reading { BackPages, around, in_squares, ladders, numbers_in, walls, words }
 import ./samples
-import ./svg { Picture }
+import ./saved { SavedPuzzle }
 
 fn with_tool(scene: fn()) {
   scenarios.run(main, autostart: false, files: [("taken", "")], scene)
@@ -18,7 +19,7 @@ test "it saves the pages in a new folder, and the same ones for the same seed" w
     expect run_command("-l easy -s 7") == ran
 
     for name in ["ladder-easy-7-plan.svg", "ladder-easy-7-key.svg"] {
-      page = read_file("class/monday/{name}") else panic("it wasn't saved")
+      page = saved.file("class/monday/{name}")
       expect page.starts_with("<svg") and read_file("./{name}") == page
       expect page.contains(`width="190mm" height="254mm" viewBox="0 0 760 1016"`)
       expect page.contains("The Key") == name.contains("key")
@@ -38,7 +39,7 @@ test "a single puzzle's output and pages stay the same, byte for byte" with scen
   with_tool(() => {
     names = ["ladder-{stem}-plan.svg", "ladder-{stem}-key.svg"]
     expect run_command(options).stdout == "Saved {names[0]} and {names[1]} ({moves} moves).\n"
-    pages = names.map(name => read_file("./{name}") else panic("it wasn't saved"))
+    pages = names.map(name => saved.file(name))
     expect codec.hex(sha256.sha256(pages.join(""))).starts_with(hash)
   })
 }
@@ -85,25 +86,19 @@ test "a run that fails prints nothing, and its error names what's wrong" with sc
   )
 }
 
-fn saved_page(name: Str) -> List<Picture> {
-  svg.read(read_file("./{name}") else panic("it wasn't saved"))
-}
-
 test "a child with just the saved pages can follow the key, and finds no shorter way"
     with scenarios {
   set_time_limit(120s)
   (level, seed) = each(samples.printed)
   with_tool(() => {
-    ran = run_command("--level {level.name} --seed {seed}")
-    paper = in_squares(saved_page("ladder-{level.name}-{seed}-plan.svg")[0])
-    key_pictures = saved_page("ladder-{level.name}-{seed}-key.svg")
+    SavedPuzzle { output, paper, key } = saved.puzzle(level, seed)
     board = Board(paper)
     fewest = board.fewest_moves() else panic("there's no way out")
-    expect ran.stdout.ends_with("({fewest} moves).\n")
+    expect output.ends_with("({fewest} moves).\n")
     expect paper.marks.any(mark => mark.text.ends_with("in {fewest} moves?"))
-    expect key_pictures[0].marks.any(mark => mark.text.starts_with("The fewest moves: {fewest},"))
+    expect key[0].marks.any(mark => mark.text.starts_with("The fewest moves: {fewest},"))
 
-    child.expect_way_out(board, key_pictures[2..], fewest)
+    child.expect_way_out(board, key[2..], fewest)
   })
 }
 
@@ -112,9 +107,7 @@ test "on the saved pages, side rooms have walls, and are just where the key turn
   set_time_limit(120s)
   (level, seed) = each(samples.for_side_rooms)
   with_tool(() => {
-    expect run_command("--level {level.name} --seed {seed}").exit_code == 0
-    paper = in_squares(saved_page("ladder-{level.name}-{seed}-plan.svg")[0])
-    key = saved_page("ladder-{level.name}-{seed}-key.svg")
+    SavedPuzzle { paper, key, .. } = saved.puzzle(level, seed)
     side_rooms = reading.side_rooms(key)
     start = child.squares_under(around(child.start_of(paper)))
     expect side_rooms.size >= level.side_rooms and start.size == level.length
@@ -151,9 +144,7 @@ test "a one-sided book stays the same, byte for byte" with scenarios {
     ("0,2,0", 5, "6c26825a8e278b3a3afbf85ebd23317c"),
   )
   with_tool(() => {
-    expect run_command("--book {counts} --seed {seed}").exit_code == 0
-    book = read_file("./ladder-book-{counts.replace(",", "-")}-seed-{seed}.html")
-      else panic("it wasn't saved")
+    book = saved.book(counts, seed).html
     expect codec.hex(sha256.sha256(book)).starts_with(hash)
   })
 }
@@ -166,9 +157,7 @@ test "up to its page of ladders, a two-sided book stays the same, byte for byte"
     ("3,2,0", 0, "bad00e60f5268340d15ecf8de60592f2"),
   )
   with_tool(() => {
-    expect run_command("--book {counts} --seed {seed} --two-sided").exit_code == 0
-    book = read_file("./ladder-book-{counts.replace(",", "-")}-seed-{seed}-two-sided.html")
-      else panic("it wasn't saved")
+    book = saved.book(counts, seed, is_two_sided: true).html
     expect codec.hex(sha256.sha256(book.cut_text("Ladders to Cut Out").0)).starts_with(hash)
   })
 }
@@ -400,14 +389,12 @@ test "the help explains --two-sided, even beside it" with scenarios {
 test "a child with just a book finds each puzzle's own hints and key, and no hint misleads"
     with scenarios {
   set_time_limit(120s)
-  (counts, seed, option) =
-    each(("5,1,0", 340, ""), ("1,0,1", 57, ""), ("2,2,0", 15, ""), ("4,1,0", 0, "--two-sided"))
+  (counts, seed, is_two_sided) =
+    each(("5,1,0", 340, false), ("1,0,1", 57, false), ("2,2,0", 15, false), ("4,1,0", 0, true))
   with_tool(() => {
-    ran = run_command("--book {counts} --seed {seed} {option}")
-    name = "ladder-book-{counts.replace(",", "-")}-seed-{seed}{option.trim_prefix("-")}.html"
-    pages = reading.book_pages(read_file("./{name}") else panic("it wasn't saved"))
-    printed = ran.stdout.lines()
-    expect printed.last() == "Saved {name} ({pages.size} pages)."
+    book = saved.book(counts, seed, is_two_sided)
+    (pages, printed) = (book.pages(), book.output.lines())
+    expect printed.last() == "Saved {book.name} ({pages.size} pages)."
 
     for at, line in printed[..printed.size - 1].filter(line => not line.starts_with("Ladders ")) {
       (title, paper) = ("Puzzle {at + 1}", in_squares(pages[at][0]))
@@ -448,9 +435,7 @@ test "a first hint names every room that the key turns in and that no shortest w
   set_time_limit(120s)
   (counts, seed) = each(("1,0,0", 85), ("1,0,0", 269), ("0,0,1", 45))
   with_tool(() => {
-    expect run_command("--book {counts} --seed {seed}").exit_code == 0
-    name = "ladder-book-{counts.replace(",", "-")}-seed-{seed}.html"
-    pages = reading.book_pages(read_file("./{name}") else panic("it wasn't saved"))
+    pages = saved.book(counts, seed).pages()
     BackPages { first_hints, key, .. } = reading.back_pages(pages, pages[0], "Puzzle 1")
     paper = in_squares(pages[0][0])
     expect child.turns_off_the_walks(paper, in_squares(key[0][1]))
@@ -459,11 +444,9 @@ test "a first hint names every room that the key turns in and that no shortest w
 }
 
 test "a key doesn't give a side room away by turning in it at move 1" with scenarios {
-  (level, seed) = each(("easy", 15), ("medium", 16))
+  (level, seed): (Level, u32) = each((:easy, 15), (:medium, 16))
   with_tool(() => {
-    expect run_command("--level {level} --seed {seed}").exit_code == 0
-    turns =
-      words(saved_page("ladder-{level}-{seed}-key.svg")).filter(line => line.contains(", at move "))
+    turns = words(saved.puzzle(level, seed).key).filter(line => line.contains(", at move "))
     expect not turns.is_empty() and turns.filter(turn => turn.ends_with(" at move 1")) == []
   })
 }
@@ -472,14 +455,10 @@ test "a single hard key's numbers can be under 6 points, and a book of that puzz
     with scenarios {
   set_time_limit(120s)
   with_tool(() => {
-    expect run_command("--level hard --seed 836099").stdout
+    SavedPuzzle { output, key, .. } = saved.puzzle(:hard, 836099)
+    expect output
       == "Saved ladder-hard-836099-plan.svg and ladder-hard-836099-key.svg (109 moves).\n"
-    expect run_command("--book 0,0,1 --seed 836099").exit_code == 0
-    pages = reading.book_pages(
-      read_file("./ladder-book-0-0-1-seed-836099.html") else panic("it wasn't saved")
-    )
-
-    key = saved_page("ladder-hard-836099-key.svg")
+    pages = saved.book("0,0,1", 836099).pages()
     expect walls(in_squares(pages[0][0])) == walls(in_squares(key[1]))
 
     (single, in_book) =
@@ -546,16 +525,15 @@ test "a child with a two-sided book finds ladders that just cover START, and cut
   set_time_limit(120s)
   (counts, seed) = each(("2,2,1", 13), ("0,1,1", 13), ("1,0,1", 13), ("0,2,0", 5), ("1,0,0", 2))
   with_tool(() => {
-    ran = run_command("--book {counts} --seed {seed} --two-sided")
-    name = "ladder-book-{counts.replace(",", "-")}-seed-{seed}-two-sided.html"
-    pages = reading.book_pages(read_file("./{name}") else panic("it wasn't saved"))
+    book = saved.book(counts, seed, is_two_sided: true)
+    pages = book.pages()
     for at, page in pages { expect words(page).has("Page {at + 1}") }
 
     for at in 0..numbers_in(counts.replace(",", " ")).sum() {
       note = words(pages[at]).first_where(line => line.starts_with("Your ladder is on page "))
         else panic("no page is given")
       [number] = numbers_in(note) else panic("expected one page")
-      expect ran.stdout.contains(" are on page {number}.\n")
+      expect book.output.contains(" are on page {number}.\n")
 
       start = reading.printed_size(child.start_of(pages[at][0]))
       cut_outs = reading.ladders_for(pages[number - 1][0], at + 1)
@@ -574,20 +552,19 @@ test "a child with a two-sided book finds ladders that just cover START, and cut
 test "a ladder that's cut from a two-sided book says which puzzle it's for" with scenarios {
   set_time_limit(120s)
   with_tool(() => {
-    ran = run_command("--book 1,1,1 --seed 13 --two-sided")
-    name = "ladder-book-1-1-1-seed-13-two-sided.html"
-    expect ran.exit_code == 0 and ran.stdout == """
+    book = saved.book("1,1,1", 13, is_two_sided: true)
+    expect book.output == """
       1. easy, seed 13, 25 moves, key on page 6
       2. medium, seed 13, 41 moves, key on page 7
       3. hard, seed 13, 81 moves, key on page 9
       Ladders for puzzle 1 are on page 11.
       Ladders for puzzle 2 are on page 11.
       Ladders for puzzle 3 are on page 11.
-      Saved {name} (11 pages).
+      Saved {book.name} (11 pages).
 
       """
 
-    page = reading.book_pages(read_file("./{name}") else panic("it wasn't saved"))[10][0]
+    page = book.pages()[10][0]
     expect ladders(page).flat_map(ladder => reading.words_on(page, ladder))
       == [1, 2, 3].flat_map(puzzle => List.filled(6, "Puzzle {puzzle}"))
   })

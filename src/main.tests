@@ -28,25 +28,20 @@ test "it saves the pages in a new folder, and the same ones for the same seed" w
   })
 }
 
-test "a book is one file, which replaces an old one" with scenarios {
+test "a book is one file, which replaces an old one and leaves the other kind alone"
+    with scenarios {
+  stem = "class/ladder-book-2-0-0-seed-7"
+  (one_sided, two_sided) = ("{stem}.html", "{stem}-two-sided.html")
+  (option, name, other) = each(("", one_sided, two_sided), ("--two-sided", two_sided, one_sided))
+  has_other = each(false, true)
   with_tool(() => {
-    name = "class/ladder-book-2-0-0-seed-7.html"
     write_file(name, "an old book\n")
+    if has_other { write_file(other, "an old book\n") }
     before = file_names()
-    expect run_command("--book 2,0,0 --seed 7 --out class").exit_code == 0
-    expect read_file(name)?.starts_with("<!doctype html>") == true
-    expect file_names() == before
-  })
-}
-
-test "a two-sided book replaces an old one, and leaves the one-sided book alone" with scenarios {
-  with_tool(() => {
-    stem = "class/ladder-book-2-0-0-seed-7"
-    for name in ["{stem}.html", "{stem}-two-sided.html"] { write_file(name, "an old book\n") }
-    before = file_names()
-    expect run_command("--two-sided --book 2,0,0 --seed 7 --out class").exit_code == 0
-    expect read_file("{stem}-two-sided.html")?.contains("Ladders to Cut Out") == true
-    expect read_file("{stem}.html") == "an old book\n" and file_names() == before
+    expect run_command("{option} --book 2,0,0 --seed 7 --out class").exit_code == 0
+    expect saved.file(name).starts_with("<!doctype html>")
+    expect saved.file(name).contains("Ladders to Cut Out") == (name == two_sided)
+    expect file_names() == before and (not has_other or saved.file(other) == "an old book\n")
   })
 }
 
@@ -77,15 +72,27 @@ test "the help explains --two-sided, even beside it" with scenarios {
   })
 }
 
-test "a wrong option exits with 2, and a folder that can't be made with 1" with scenarios {
+// Checks that the run exits with 2, prints nothing, makes nothing and names `fault` in its error.
+fn expect_refusal(options: Str, fault: Str) {
   with_tool(() => {
-    for wrong in ["--level expert", "--seed -1", "--seed 4294967296", "--seed x", "extra"] {
-      expect run_command(wrong).exit_code == 2
-    }
-
-    ran = run_command("--level easy --out taken")
-    expect ran.exit_code == 1 and ran.stdout == "" and ran.stderr.contains("taken")
+    before = file_names()
+    ran = run_command("--out class {options}")
+    expect ran.exit_code == 2 and ran.stdout == "" and ran.stderr.contains(fault)
+    expect file_names() == before and not main_host().edit_disk(disk => disk.is_folder("class"))
   })
+}
+
+test "a wrong level or seed, or a stray word, is refused" with scenarios {
+  (options, fault) = each(
+    ("--level expert", "--level"),
+    ("--level expert --seed 1", "--level"),
+    ("--seed -1", "--seed"),
+    ("--seed 4294967296", "--seed"),
+    ("--level easy --seed 4294967296", "--seed"),
+    ("--seed x", "--seed"),
+    ("extra", "operands"),
+  )
+  expect_refusal(options, fault)
 }
 
 test "wrong counts, or any level beside them, exit with 2, name --book and make nothing"
@@ -106,12 +113,7 @@ test "wrong counts, or any level beside them, exit with 2, name --book and make 
     "--two-sided --book 0,0,0",
     "--two-sided --book 1,0,0 --level easy",
   )
-  with_tool(() => {
-    before = file_names()
-    ran = run_command("--seed 1 --out class {options}")
-    expect ran.exit_code == 2 and ran.stdout == "" and ran.stderr.contains("--book")
-    expect file_names() == before and not main_host().edit_disk(disk => disk.is_folder("class"))
-  })
+  expect_refusal("--seed 1 {options}", "--book")
 }
 
 test "--two-sided without --book exits with 2, names --two-sided and makes nothing" with scenarios {
@@ -122,56 +124,37 @@ test "--two-sided without --book exits with 2, names --two-sided and makes nothi
     "--seed x --two-sided",
     "--two-sided=yes",
   )
-  with_tool(() => {
-    before = file_names()
-    ran = run_command("--out class {options}")
-    expect ran.exit_code == 2 and ran.stdout == "" and ran.stderr.contains("--two-sided")
-    expect file_names() == before and not main_host().edit_disk(disk => disk.is_folder("class"))
-  })
+  expect_refusal(options, "--two-sided")
 }
 
 // Saves that fail.
 
-test "a run that fails prints nothing, and its error names what's wrong" with scenarios {
-  (options, exit_code, named) = each(
-    ("--level expert --seed 1", 2, "level"),
-    ("--level easy --seed 4294967296", 2, "seed"),
-    ("--level easy --seed 1 --out taken", 1, "taken"),
-    ("--level easy --seed 1435", 1, "ladder-easy-1435-plan.svg"),
-    ("--level medium --seed 64 --out class", 1, "ladder-medium-64-plan.svg"),
-  )
-  scenarios.run(
-    main,
-    autostart: false,
-    files: [
-      ("taken", "a file\n"),
-      ("ladder-easy-1435-plan.svg/note", "a folder has the page's name\n"),
-      ("class/ladder-medium-64-plan.svg/note", "a folder has the page's name\n"),
-    ],
-    () => {
-      ran = run_command(options)
-      expect ran.exit_code == exit_code and ran.stdout == "" and ran.stderr.contains(named)
-    },
-  )
+// Checks that the run exits with 1, prints nothing and names `path` in its error.
+fn expect_failed_save(options: Str, path: Str) {
+  ran = run_command(options)
+  expect ran.exit_code == 1 and ran.stdout == "" and ran.stderr.contains(path)
 }
 
-test "a book that can't be saved exits with 1, names its file and prints nothing" with scenarios {
-  out = each("", "--out taken")
-  with_tool(() => {
-    write_file("ladder-book-2-0-0-seed-7.html/note", "a folder has the book's name\n")
-    ran = run_command("--book 2,0,0 --seed 7 {out}")
-    expect ran.exit_code == 1 and ran.stdout == ""
-    expect ran.stderr.contains("ladder-book-2-0-0-seed-7.html")
-  })
-}
-
-test "a two-sided book that can't be saved exits with 1, names its file and prints nothing"
+test "if the folder can't be made, the error names it, or the book that was to go in it"
     with scenarios {
-  out = each("", "--out taken")
+  (options, path) = each(
+    ("--level easy", "taken"),
+    ("--level easy --seed 1", "taken"),
+    ("--book 2,0,0 --seed 7", "ladder-book-2-0-0-seed-7.html"),
+    ("--book 2,0,0 --seed 7 --two-sided", "ladder-book-2-0-0-seed-7-two-sided.html"),
+  )
+  with_tool(() => expect_failed_save("{options} --out taken", path))
+}
+
+test "if a folder has the name of a page or a book, the error names that file" with scenarios {
+  (options, folder, name) = each(
+    ("--level easy --seed 1435", "", "ladder-easy-1435-plan.svg"),
+    ("--level medium --seed 64 --out class", "class/", "ladder-medium-64-plan.svg"),
+    ("--book 2,0,0 --seed 7", "", "ladder-book-2-0-0-seed-7.html"),
+    ("--book 2,0,0 --seed 7 --two-sided", "", "ladder-book-2-0-0-seed-7-two-sided.html"),
+  )
   with_tool(() => {
-    name = "ladder-book-2-0-0-seed-7-two-sided.html"
-    write_file("{name}/note", "a folder has the book's name\n")
-    ran = run_command("--book 2,0,0 --seed 7 --two-sided {out}")
-    expect ran.exit_code == 1 and ran.stdout == "" and ran.stderr.contains(name)
+    write_file("{folder}{name}/note", "a folder has the file's name\n")
+    expect_failed_save(options, name)
   })
 }

@@ -49,183 +49,175 @@ test "up to its page of ladders, a two-sided book stays the same, byte for byte"
   })
 }
 
-test "a book prints a line for each puzzle, and then its name" with scenarios {
-  set_time_limit(120s)
-  (options, output) = each(
-    (
-      "--book 3,2,1 --seed 0",
-      """
-        1. easy, seed 2, 23 moves, key on page 10
-        2. easy, seed 0, 25 moves, key on page 11
-        3. easy, seed 1, 30 moves, key on page 12
-        4. medium, seed 0, 43 moves, key on page 14
-        5. medium, seed 1, 54 moves, key on page 15
-        6. hard, seed 0, 69 moves, key on page 17
-        Saved ladder-book-3-2-1-seed-0.html (18 pages).
-        """,
-    ),
-    (
-      "--book 8,0,0 --seed 4294967293",
-      """
-        1. easy, seed 2, 23 moves, key on page 12
-        2. easy, seed 0, 25 moves, key on page 13
-        3. easy, seed 3, 26 moves, key on page 14
-        4. easy, seed 4294967293, 29 moves, key on page 16
-        5. easy, seed 4294967294, 29 moves, key on page 17
-        6. easy, seed 4, 29 moves, key on page 18
-        7. easy, seed 1, 30 moves, key on page 19
-        8. easy, seed 4294967295, 32 moves, key on page 21
-        Saved ladder-book-8-0-0-seed-4294967293.html (22 pages).
-        """,
-    ),
-    (
-      "--book 0,0,1 --seed 57 --out class",
-      """
-        1. hard, seed 57, 100 moves, key on page 4
-        Saved ladder-book-0-0-1-seed-57.html (6 pages).
-        """,
-    ),
-    (
-      "--book 1,0,1 --seed 13",
-      """
-        1. easy, seed 13, 25 moves, key on page 5
-        2. hard, seed 13, 81 moves, key on page 6
-        Saved ladder-book-1-0-1-seed-13.html (7 pages).
-        """,
-    ),
-  )
-  with_tool(() => {
-    write_file("ladder-book-1-0-1-seed-13.html", "an old book\n")
-    ran = run_command(options)
-    expect ran.exit_code == 0 and ran.stdout == "{output}\n" and ran.stderr == ""
-  })
-}
+// Each command line, and all that it prints.
+const outputs: List<(Text, Text)> = [
+  // A book prints a line for each puzzle, and then its name.
+  (
+    "--book 3,2,1 --seed 0",
+    """
+      1. easy, seed 2, 23 moves, key on page 10
+      2. easy, seed 0, 25 moves, key on page 11
+      3. easy, seed 1, 30 moves, key on page 12
+      4. medium, seed 0, 43 moves, key on page 14
+      5. medium, seed 1, 54 moves, key on page 15
+      6. hard, seed 0, 69 moves, key on page 17
+      Saved ladder-book-3-2-1-seed-0.html (18 pages).
+      """,
+  ),
+  (
+    "--book 8,0,0 --seed 4294967293",
+    """
+      1. easy, seed 2, 23 moves, key on page 12
+      2. easy, seed 0, 25 moves, key on page 13
+      3. easy, seed 3, 26 moves, key on page 14
+      4. easy, seed 4294967293, 29 moves, key on page 16
+      5. easy, seed 4294967294, 29 moves, key on page 17
+      6. easy, seed 4, 29 moves, key on page 18
+      7. easy, seed 1, 30 moves, key on page 19
+      8. easy, seed 4294967295, 32 moves, key on page 21
+      Saved ladder-book-8-0-0-seed-4294967293.html (22 pages).
+      """,
+  ),
+  (
+    "--book 0,0,1 --seed 57 --out class",
+    """
+      1. hard, seed 57, 100 moves, key on page 4
+      Saved ladder-book-0-0-1-seed-57.html (6 pages).
+      """,
+  ),
+  (
+    "--book 1,0,1 --seed 13",
+    """
+      1. easy, seed 13, 25 moves, key on page 5
+      2. hard, seed 13, 81 moves, key on page 6
+      Saved ladder-book-1-0-1-seed-13.html (7 pages).
+      """,
+  ),
 
-test "a two-sided book also prints a line for each box of ladders" with scenarios {
-  set_time_limit(120s)
-  (options, output) = each(
-    (
-      "--book 3,2,0 --seed 0 --two-sided",
-      """
-        1. easy, seed 2, 23 moves, key on page 9
-        2. easy, seed 0, 25 moves, key on page 10
-        3. easy, seed 1, 30 moves, key on page 11
-        4. medium, seed 0, 43 moves, key on page 13
-        5. medium, seed 1, 54 moves, key on page 14
-        Ladders for puzzles 1 to 3 are on page 17.
-        Ladders for puzzles 4 to 5 are on page 17.
-        Saved ladder-book-3-2-0-seed-0-two-sided.html (17 pages).
-        """,
-    ),
-    (
-      "--book 1,0,1 --seed 13 --two-sided",
-      """
-        1. easy, seed 13, 25 moves, key on page 5
-        2. hard, seed 13, 81 moves, key on page 6
-        Ladders for puzzle 1 are on page 9.
-        Ladders for puzzle 2 are on page 9.
-        Saved ladder-book-1-0-1-seed-13-two-sided.html (9 pages).
-        """,
-    ),
-    (
-      "--book 0,0,1 --seed 57 --two-sided --out class",
-      """
-        1. hard, seed 57, 100 moves, key on page 4
-        Ladders for puzzle 1 are on page 7.
-        Saved ladder-book-0-0-1-seed-57-two-sided.html (7 pages).
-        """,
-    ),
-    (
-      "--book 8,0,0 --seed 4294967293 --two-sided",
-      """
-        1. easy, seed 2, 23 moves, key on page 12
-        2. easy, seed 0, 25 moves, key on page 13
-        3. easy, seed 3, 26 moves, key on page 14
-        4. easy, seed 4294967293, 29 moves, key on page 16
-        5. easy, seed 4294967294, 29 moves, key on page 17
-        6. easy, seed 4, 29 moves, key on page 18
-        7. easy, seed 1, 30 moves, key on page 19
-        8. easy, seed 4294967295, 32 moves, key on page 21
-        Ladders for puzzles 1 to 8 are on page 23.
-        Saved ladder-book-8-0-0-seed-4294967293-two-sided.html (23 pages).
-        """,
-    ),
-    (
-      "--book 0,2,0 --seed 5 --two-sided",
-      """
-        1. medium, seed 5, 46 moves, key on page 5
-        2. medium, seed 6, 51 moves, key on page 6
-        Ladders for puzzles 1 to 2 are on page 9.
-        Saved ladder-book-0-2-0-seed-5-two-sided.html (9 pages).
-        """,
-    ),
-    (
-      "--book 3,2,1 --seed 0 --two-sided",
-      """
-        1. easy, seed 2, 23 moves, key on page 10
-        2. easy, seed 0, 25 moves, key on page 11
-        3. easy, seed 1, 30 moves, key on page 12
-        4. medium, seed 0, 43 moves, key on page 14
-        5. medium, seed 1, 54 moves, key on page 15
-        6. hard, seed 0, 69 moves, key on page 17
-        Ladders for puzzles 1 to 3 are on page 19.
-        Ladders for puzzles 4 to 5 are on page 19.
-        Ladders for puzzle 6 are on page 19.
-        Saved ladder-book-3-2-1-seed-0-two-sided.html (19 pages).
-        """,
-    ),
-  )
-  with_tool(() => {
-    write_file("ladder-book-0-2-0-seed-5-two-sided.html", "an old book\n")
-    ran = run_command(options)
-    expect ran.exit_code == 0 and ran.stdout == "{output}\n" and ran.stderr == ""
-  })
-}
+  // A two-sided book also prints a line for each box of ladders.
+  (
+    "--book 3,2,0 --seed 0 --two-sided",
+    """
+      1. easy, seed 2, 23 moves, key on page 9
+      2. easy, seed 0, 25 moves, key on page 10
+      3. easy, seed 1, 30 moves, key on page 11
+      4. medium, seed 0, 43 moves, key on page 13
+      5. medium, seed 1, 54 moves, key on page 14
+      Ladders for puzzles 1 to 3 are on page 17.
+      Ladders for puzzles 4 to 5 are on page 17.
+      Saved ladder-book-3-2-0-seed-0-two-sided.html (17 pages).
+      """,
+  ),
+  (
+    "--book 1,0,1 --seed 13 --two-sided",
+    """
+      1. easy, seed 13, 25 moves, key on page 5
+      2. hard, seed 13, 81 moves, key on page 6
+      Ladders for puzzle 1 are on page 9.
+      Ladders for puzzle 2 are on page 9.
+      Saved ladder-book-1-0-1-seed-13-two-sided.html (9 pages).
+      """,
+  ),
+  (
+    "--book 0,0,1 --seed 57 --two-sided --out class",
+    """
+      1. hard, seed 57, 100 moves, key on page 4
+      Ladders for puzzle 1 are on page 7.
+      Saved ladder-book-0-0-1-seed-57-two-sided.html (7 pages).
+      """,
+  ),
+  (
+    "--book 8,0,0 --seed 4294967293 --two-sided",
+    """
+      1. easy, seed 2, 23 moves, key on page 12
+      2. easy, seed 0, 25 moves, key on page 13
+      3. easy, seed 3, 26 moves, key on page 14
+      4. easy, seed 4294967293, 29 moves, key on page 16
+      5. easy, seed 4294967294, 29 moves, key on page 17
+      6. easy, seed 4, 29 moves, key on page 18
+      7. easy, seed 1, 30 moves, key on page 19
+      8. easy, seed 4294967295, 32 moves, key on page 21
+      Ladders for puzzles 1 to 8 are on page 23.
+      Saved ladder-book-8-0-0-seed-4294967293-two-sided.html (23 pages).
+      """,
+  ),
+  (
+    "--book 0,2,0 --seed 5 --two-sided",
+    """
+      1. medium, seed 5, 46 moves, key on page 5
+      2. medium, seed 6, 51 moves, key on page 6
+      Ladders for puzzles 1 to 2 are on page 9.
+      Saved ladder-book-0-2-0-seed-5-two-sided.html (9 pages).
+      """,
+  ),
+  (
+    "--book 3,2,1 --seed 0 --two-sided",
+    """
+      1. easy, seed 2, 23 moves, key on page 10
+      2. easy, seed 0, 25 moves, key on page 11
+      3. easy, seed 1, 30 moves, key on page 12
+      4. medium, seed 0, 43 moves, key on page 14
+      5. medium, seed 1, 54 moves, key on page 15
+      6. hard, seed 0, 69 moves, key on page 17
+      Ladders for puzzles 1 to 3 are on page 19.
+      Ladders for puzzles 4 to 5 are on page 19.
+      Ladders for puzzle 6 are on page 19.
+      Saved ladder-book-3-2-1-seed-0-two-sided.html (19 pages).
+      """,
+  ),
 
-test "a seed whose plan is dropped gives its next one that keeps every rule" with scenarios {
+  // Each of these has a seed that comes first to a plan whose key turns where it mustn't. That plan
+  // is dropped, and the seed gives its next one.
+  (
+    "--book 1,0,0 --seed 85",
+    """
+      1. easy, seed 85, 36 moves, key on page 4
+      Saved ladder-book-1-0-0-seed-85.html (4 pages).
+      """,
+  ),
+  (
+    "--level easy --seed 269",
+    "Saved ladder-easy-269-plan.svg and ladder-easy-269-key.svg (30 moves).",
+  ),
+  (
+    "--level hard --seed 45",
+    "Saved ladder-hard-45-plan.svg and ladder-hard-45-key.svg (71 moves).",
+  ),
+  (
+    "--level easy --seed 15",
+    "Saved ladder-easy-15-plan.svg and ladder-easy-15-key.svg (32 moves).",
+  ),
+  (
+    "--book 3,2,0 --seed 14",
+    """
+      1. easy, seed 15, 32 moves, key on page 9
+      2. easy, seed 16, 32 moves, key on page 10
+      3. easy, seed 14, 39 moves, key on page 11
+      4. medium, seed 15, 47 moves, key on page 12
+      5. medium, seed 14, 49 moves, key on page 13
+      Saved ladder-book-3-2-0-seed-14.html (14 pages).
+      """,
+  ),
+  (
+    "--book 0,2,0 --seed 34 --two-sided",
+    """
+      1. medium, seed 34, 43 moves, key on page 5
+      2. medium, seed 35, 45 moves, key on page 6
+      Ladders for puzzles 1 to 2 are on page 9.
+      Saved ladder-book-0-2-0-seed-34-two-sided.html (9 pages).
+      """,
+  ),
+]
+
+test "each command line prints just its own output" with scenarios {
   set_time_limit(120s)
-  (options, output) = each(
-    (
-      "--book 1,0,0 --seed 85",
-      """
-        1. easy, seed 85, 36 moves, key on page 4
-        Saved ladder-book-1-0-0-seed-85.html (4 pages).
-        """,
-    ),
-    (
-      "--level easy --seed 269",
-      "Saved ladder-easy-269-plan.svg and ladder-easy-269-key.svg (30 moves).",
-    ),
-    (
-      "--level hard --seed 45",
-      "Saved ladder-hard-45-plan.svg and ladder-hard-45-key.svg (71 moves).",
-    ),
-    (
-      "--level easy --seed 15",
-      "Saved ladder-easy-15-plan.svg and ladder-easy-15-key.svg (32 moves).",
-    ),
-    (
-      "--book 3,2,0 --seed 14",
-      """
-        1. easy, seed 15, 32 moves, key on page 9
-        2. easy, seed 16, 32 moves, key on page 10
-        3. easy, seed 14, 39 moves, key on page 11
-        4. medium, seed 15, 47 moves, key on page 12
-        5. medium, seed 14, 49 moves, key on page 13
-        Saved ladder-book-3-2-0-seed-14.html (14 pages).
-        """,
-    ),
-    (
-      "--book 0,2,0 --seed 34 --two-sided",
-      """
-        1. medium, seed 34, 43 moves, key on page 5
-        2. medium, seed 35, 45 moves, key on page 6
-        Ladders for puzzles 1 to 2 are on page 9.
-        Saved ladder-book-0-2-0-seed-34-two-sided.html (9 pages).
-        """,
-    ),
-  )
+  (options, output) = each(outputs)
   with_tool(() => {
+    // Replacing a book makes no difference to what's printed.
+    for name in ["ladder-book-1-0-1-seed-13.html", "ladder-book-0-2-0-seed-5-two-sided.html"] {
+      write_file(name, "an old book\n")
+    }
+
     ran = run_command(options)
     expect ran.exit_code == 0 and ran.stdout == "{output}\n" and ran.stderr == ""
   })

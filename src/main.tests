@@ -107,6 +107,7 @@ test "wrong counts, or any level beside them, exit with 2, name --book and make 
     "--book 1,1,0 --level medium",
     "-l easy --book=1,0,0",
     "--level expert --book 1,0,0",
+    "--level expert --book=1,0,0",
     "--book=1,0,0 -lexpert",
     "--book 1,0,0 --level",
     "--level --book 1,0,0",
@@ -127,6 +128,17 @@ test "--two-sided without --book exits with 2, names --two-sided and makes nothi
   expect_refusal(options, "--two-sided")
 }
 
+test "of several mistakes, the same one always wins" with scenarios {
+  (options, error) = each(
+    ("--nope --two-sided", "--two-sided can only be used with --book"),
+    ("--two-sided --book", "--book needs a value after it: E,M,H"),
+    ("--seed x --level expert --book 1,0,0", "--level can't be used with --book"),
+    ("--book 0,0,0 --level expert", "--level can't be used with --book"),
+    ("--level easy --book 1,0,0 --seed x", "--seed has to be an integer"),
+  )
+  expect_refusal(options, "ladder: {error} (see --help)\n")
+}
+
 // Saves that fail.
 
 // Checks that the run exits with 1, prints nothing and names `path` in its error.
@@ -140,6 +152,7 @@ test "if the folder can't be made, the error names it, or the book that was to g
   (options, path) = each(
     ("--level easy", "taken"),
     ("--level easy --seed 1", "taken"),
+    ("--book 1,0,0 --seed 2", "ladder-book-1-0-0-seed-2.html"),
     ("--book 2,0,0 --seed 7", "ladder-book-2-0-0-seed-7.html"),
     ("--book 2,0,0 --seed 7 --two-sided", "ladder-book-2-0-0-seed-7-two-sided.html"),
   )
@@ -156,5 +169,13 @@ test "if a folder has the name of a page or a book, the error names that file" w
   with_tool(() => {
     write_file("{folder}{name}/note", "a folder has the file's name\n")
     expect_failed_save(options, name)
+  })
+}
+
+test "the plan is saved, even if its key can't be" with scenarios {
+  with_tool(() => {
+    write_file("ladder-easy-7-key.svg/note", "a folder has the key's name\n")
+    expect_failed_save("--level easy --seed 7", "ladder-easy-7-key.svg")
+    expect saved.file("ladder-easy-7-plan.svg").ends_with("</svg>\n")
   })
 }

@@ -5,7 +5,7 @@ import server/scenarios { run_command, write_file }
 import ./main { with_tool }
 import ./saved
 
-// These are hashes of the plan followed by the key, as earlier versions saved them.
+// These are hashes of the plan followed by the key.
 test "a single puzzle's output and pages stay the same, byte for byte" with scenarios {
   set_time_limit(120s)
   (options, stem, moves, hash) = each(
@@ -22,36 +22,40 @@ test "a single puzzle's output and pages stay the same, byte for byte" with scen
   })
 }
 
-// These hashes are from before there were two-sided books.
-test "a one-sided book stays the same, byte for byte" with scenarios {
+test "a book stays the same, byte for byte" with scenarios {
   set_time_limit(120s)
-  (counts, seed, hash) = each(
-    ("3,2,1", 0, "1740fabede46196cca2e8401bd100dbb"),
-    ("8,0,0", 4294967293, "80756bdba6815935bde1f1a68d740d6a"),
-    ("0,2,0", 5, "6c26825a8e278b3a3afbf85ebd23317c"),
+  (counts, seed, is_two_sided, hash) = each(
+    ("3,2,1", 0, false, "1740fabede46196cca2e8401bd100dbb"),
+    ("8,0,0", 4294967293, false, "80756bdba6815935bde1f1a68d740d6a"),
+    ("0,2,0", 5, false, "6c26825a8e278b3a3afbf85ebd23317c"),
+    ("0,0,1", 57, false, "a206f94567851773afd4e1a7448827ea"),
+    ("1,1,1", 13, true, "08189e187cbbe528050db8295afd9b65"),
+    ("3,2,0", 0, true, "891085079fd4083fc3d0df4d6f6fcf24"),
   )
   with_tool(() => {
-    book = saved.book(counts, seed).html
-    expect codec.hex(sha256.sha256(book)).starts_with(hash)
-  })
-}
-
-// These hashes are from before the ladders had words on them.
-test "up to its page of ladders, a two-sided book stays the same, byte for byte" with scenarios {
-  set_time_limit(120s)
-  (counts, seed, hash) = each(
-    ("1,1,1", 13, "02a266a2ca9234174e84c948b9161f06"),
-    ("3,2,0", 0, "bad00e60f5268340d15ecf8de60592f2"),
-  )
-  with_tool(() => {
-    book = saved.book(counts, seed, is_two_sided: true).html
-    expect codec.hex(sha256.sha256(book.cut_text("Ladders to Cut Out").0)).starts_with(hash)
+    book = saved.book(counts, seed, is_two_sided)
+    expect codec.hex(sha256.sha256(book.html)).starts_with(hash)
   })
 }
 
 // Each command line, and all that it prints.
 const outputs: List<(Text, Text)> = [
+  // A single puzzle prints the names of its pages.
+  ("--seed 0", "Saved ladder-medium-0-plan.svg and ladder-medium-0-key.svg (43 moves)."),
+  (
+    "-l hard -s 376 -o class/monday",
+    "Saved ladder-hard-376-plan.svg and ladder-hard-376-key.svg (86 moves).",
+  ),
+
   // A book prints a line for each puzzle, and then its name.
+  (
+    "--book 02,0,00 --seed 7",
+    """
+      1. easy, seed 7, 28 moves, key on page 5
+      2. easy, seed 8, 33 moves, key on page 6
+      Saved ladder-book-2-0-0-seed-7.html (6 pages).
+      """,
+  ),
   (
     "--book 3,2,1 --seed 0",
     """
@@ -95,6 +99,16 @@ const outputs: List<(Text, Text)> = [
   ),
 
   // A two-sided book also prints a line for each box of ladders.
+  (
+    "--two-sided --book 0,1,1 --seed 4294967295",
+    """
+      1. medium, seed 4294967295, 51 moves, key on page 5
+      2. hard, seed 4294967295, 75 moves, key on page 7
+      Ladders for puzzle 1 are on page 9.
+      Ladders for puzzle 2 are on page 9.
+      Saved ladder-book-0-1-1-seed-4294967295-two-sided.html (9 pages).
+      """,
+  ),
   (
     "--book 3,2,0 --seed 0 --two-sided",
     """

@@ -5,5 +5,5 @@ set -eu
 
 print=$(cd "$(dirname "$0")/../test" && pwd)/print.sh
 mkdir one-sided two-sided
-(cd one-sided && "$print" 0,0,30)
-(cd two-sided && "$print" 0,0,30 --two-sided 1)
+(cd one-sided && "$print" --book 0,0,30)
+(cd two-sided && "$print" --book 0,0,30 --two-sided --boxes 1)

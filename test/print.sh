@@ -1,17 +1,40 @@
 #!/bin/sh
-# Makes a book of 30 puzzles with the built program, $PROGRAM, and has Chromium print it. It runs in
-# an empty folder. Other scripts pass it their own counts, or --two-sided and how many boxes of
-# ladders that makes.
+# Makes a book with the built program, $PROGRAM, and has Chromium print it. It runs in an empty
+# folder. Other scripts pass it these:
+#
+#   --book E,M,H  the book's counts, in place of 22,6,2
+#   --two-sided   make a two-sided book
+#   --boxes N     how many boxes of ladders that book should have
 set -eu
 
-counts=${1:-22,6,2}
-option=${2:-}
-"$PROGRAM" --book "$counts" --seed 4294967290 --out class $option >printed
-book=ladder-book-$(echo "$counts" | tr , -)-seed-4294967290${option#-}.html
-pages=$(sed -n "$((31 + ${3:-0}))s/^Saved $book (\([0-9]*\) pages)\.\$/\1/p" printed)
+counts=22,6,2
+two_sided=
+ending=
+boxes=0
+while [ $# -gt 0 ]; do
+  case $1 in
+    --book) counts=$2; shift ;;
+    --two-sided) two_sided=$1 ending=-two-sided ;;
+    --boxes) boxes=$2; shift ;;
+    *) echo "unknown option $1" >&2; exit 2 ;;
+  esac
+  shift
+done
+
+seed=4294967290
+book=ladder-book-$(echo "$counts" | tr , -)-seed-$seed$ending.html
+"$PROGRAM" --book "$counts" --seed "$seed" --out class $two_sided >printed
+
+# It prints a line for each puzzle and each box, and then the book's name.
+puzzles=$(($(echo "$counts" | tr , +)))
+test "$(grep -c ', key on page ' printed)" = "$puzzles"
+test "$(grep -c '^Ladders for ' printed)" = "$boxes"
+test "$(wc -l <printed)" -eq $((puzzles + boxes + 1))
+pages=$(tail -n 1 printed | sed -n "s/^Saved $book (\([0-9]*\) pages)\.\$/\1/p")
+
 test "$(ls -A class)" = "$book"
 test "$(grep -c '^<svg xmlns' "class/$book")" = "$pages"
-if [ -n "$option" ]; then test $((pages % 2)) = 1; fi
+if [ -n "$two_sided" ]; then test $((pages % 2)) = 1; fi
 
 if ! command -v chromium >/dev/null; then
   echo "there's no Chromium to print with" >"${SKIP_FILE:-/dev/stderr}"

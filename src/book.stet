@@ -2,9 +2,9 @@
 import markup
 import ./boxes
 import ./drawing
+import ./entry { Entry }
 import ./hints { second_hints_on_a_page }
 import ./key
-import ./lineup { Entry }
 import ./sheet
 
 // Puzzles are counted from 0 here, and from 1 on paper.
@@ -129,12 +129,11 @@ fn Book.draw_page(self, page: Page) -> Html {
 }
 
 fn Book.plan(self, at: Size) -> Html {
-  entry = @entries[at]
   first_hint = @number_of(:first_hints)
   second_hint = @number_of(:second_hints(at / second_hints_on_a_page))
   answer = @number_of(:key(at, 0))
   """
-    {sheet.content(entry.puzzle, entry.named, entry.caption(), @ladders_page())}
+    {sheet.content(@entries[at], @ladders_page())}
     <text x="20" y="42" font-size="18" font-weight="bold">Puzzle {at + 1}</text>
     <text x="340" y="1008" font-size="13" text-anchor="middle">First hint: page {first_hint}. Second hint: page {second_hint}. Key: page {answer}.</text>
     """
@@ -143,7 +142,7 @@ fn Book.plan(self, at: Size) -> Html {
 fn Book.key(self, at: Size, part: Size) -> Html {
   entry = @entries[at]
   """
-    {key.book_page(entry.puzzle, entry.named, part, id: @number_of(:key(at, part)))}
+    {key.book_page(entry, part, id: @number_of(:key(at, part)))}
     <text x="740" y="44" font-size="22" font-weight="bold" text-anchor="end">Puzzle {at + 1}</text>
     {drawing.caption(entry.caption())}
     """

@@ -38,7 +38,7 @@ test "the plans come first, and each is the single page with its puzzle's and pa
   set_time_limit(120s)
   Sample { entries, pages, .. } = sample()
   for at, entry in entries {
-    single = svg.read(sheet.draw(entry.puzzle, entry.named, entry.caption()))[0].marks
+    single = svg.read(sheet.draw(entry))[0].marks
     expect pages[at].size == 1 and pages[at][0].marks[..single.size] == single
     [title, references, foot] = words(pages[at])[single.size..] else panic("expected three lines")
     expect title == "Puzzle {at + 1}" and foot == "Page {at + 1}"
@@ -85,7 +85,7 @@ test "a key has the single key's map, summary and panels, six on its first page 
   set_time_limit(120s)
   book = sample()
   for at, entry in book.entries {
-    (single, pages) = (svg.read(key.draw(entry.puzzle, entry.named, "")), book.key_pages(at))
+    (single, pages) = (svg.read(key.draw(entry)), book.key_pages(at))
     panels = single.size - 2
     expect pages[0].size - 2 == min(panels, 6)
     for part in 1..pages.size {

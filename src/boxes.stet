@@ -1,7 +1,7 @@
 // The last page of a two-sided book, which has its ladders in boxes to cut out.
 import markup
 import ./drawing { ink }
-import ./lineup { Entry }
+import ./entry { Entry }
 import ./sheet { PaperLadder, ladder_for }
 
 // It's for the puzzles from `first` to `last`, counted from 0.

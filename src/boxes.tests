@@ -51,7 +51,7 @@ test "a box has six ladders, of just the size and look of those on its puzzle's 
   page = page_of(entries)
   expect dashed_boxes(page).size == 3
   for at, box in dashed_boxes(page) {
-    single = svg.read(sheet.draw(entries[at].puzzle, entries[at].named, ""))[0]
+    single = svg.read(sheet.draw(entries[at]))[0]
     ladder = looks(marks_in(single, dashed_boxes(single)[0]))[0]
     expect looks(marks_in(page, box)) == List.filled(6, ladder)
   }

@@ -1,9 +1,9 @@
 // A book's pages of hints. A first hint names the side rooms, and a second shows a stop in each.
 import markup
 import ./drawing { center, ink, placed, sweeps, wooden_ladder }
+import ./entry { Entry }
 import ./floor { Tile }
 import ./ladder { Length, Pose }
-import ./lineup { Entry }
 import ./sheet
 import ./stops
 
@@ -92,7 +92,7 @@ fn cell(entry: Entry, number: Int) -> Html {
   """
     <text y="18" font-size="16" font-weight="bold">Puzzle {number}</text>
     <svg y="26" width="{size}" height="{size}" viewBox="{drawing.whole_house(plan.floor)}">
-    {sheet.floor_plan(plan, entry.named)}
+    {sheet.floor_plan(entry)}
     {sweeps(swings, plan.length)}
     {poses.map(pose => placed(pose, wooden_ladder(plan.length)))}
     <g font-size="15" font-weight="bold" text-anchor="middle">{letters}</g>

@@ -33,7 +33,7 @@ test "a second hint has its house, and the key's first swing in each side room w
   (puzzle, length) = (entry.puzzle, entry.puzzle.plan.length)
   [page, drawn] = svg.read(drawing.page("", second([entry], 0))) else panic("expected one house")
   hint = in_squares(drawn)
-  reading.expect_house(hint, puzzle.plan, entry.named)
+  reading.expect_house(hint, entry)
   expect (reading.walls(hint) + [reading.mat(hint)]).all(part => patch(hint.frame).holds(part))
 
   var rooms = Set<floor.Room>(), moves = List<Int>()

@@ -1,7 +1,8 @@
 // The answer: a map of the whole route, and then each stage with its positions numbered.
 import markup
 import ./drawing { capsule, ink, middle, outline, page, placed, sweeps, wooden_ladder }
-import ./floor { Room, square_size }
+import ./entry { Entry }
+import ./floor { square_size }
 import ./ladder { Length, Pose }
 import ./puzzle { Puzzle }
 import ./search { Step }
@@ -23,25 +24,25 @@ data Lettering { size: Int, baseline: F64 }
 
 const short_number = Lettering { size: 11, baseline: 3.8 }
 
-pub fn draw(puzzle: Puzzle, named: Map<Room, Text>, caption: Str) -> Text {
+pub fn draw(entry: Entry) -> Text {
   style = Style {
     house: `<use href="#house"/>`,
     long_number: Lettering { ..short_number, size: 8 },
   }
 
-  all_stages = stages.split(puzzle)
+  all_stages = stages.split(entry.puzzle)
   count = all_stages.size
   columns = List.filled_by(count, n => n + 1).max_by(n => scale_for(count, n))
     else panic("a key has a move")
-  cells = panels(puzzle, named, style, all_stages, columns)
+  cells = panels(entry, style, all_stages, columns)
   page(
-    "Key to Carry the Ladder Through: {caption}",
+    "Key to Carry the Ladder Through: {entry.caption()}",
     """
-      <defs><g id="house">{house(puzzle, named)}</g></defs>
-      {overview(puzzle, style)}
-      {summary(puzzle, named)}
+      <defs><g id="house">{house(entry)}</g></defs>
+      {overview(entry.puzzle, style)}
+      {summary(entry)}
       {centered(cells, columns, scale_for(count, columns), below_map)}
-      {drawing.caption(caption)}
+      {drawing.caption(entry.caption())}
       """,
   )
 }
@@ -60,29 +61,29 @@ pub fn paginate(puzzle: Puzzle) -> List<List<Stage>> {
 }
 
 // One of those pages, counted from 0. A book is one file, so no two of its pages may share an `id`.
-pub fn book_page(puzzle: Puzzle, named: Map<Room, Text>, part: Size, id: Int) -> Html {
+pub fn book_page(entry: Entry, part: Size, id: Int) -> Html {
   style = Style {
     house: "<use href='#house-{id}'/>",
     long_number: Lettering { size: 7, baseline: 2.6 },
   }
 
   heading: Html = if part == 0 {
-    "{overview(puzzle, style)}{summary(puzzle, named)}"
+    "{overview(entry.puzzle, style)}{summary(entry)}"
   } else {
     "<text x='20' y='44' font-size='30' font-weight='bold'>The Key, continued</text>"
   }
 
-  cells = panels(puzzle, named, style, paginate(puzzle)[part], book_columns)
+  cells = panels(entry, style, paginate(entry.puzzle)[part], book_columns)
   scale = F64(panels_width) / F64(book_columns * cell_width)
   """
-    <defs><g id="house-{id}">{house(puzzle, named)}</g></defs>
+    <defs><g id="house-{id}">{house(entry)}</g></defs>
     {heading}
     {centered(cells, book_columns, scale, if part == 0 { below_map } else { below_heading })}
     """
 }
 
-fn house(puzzle: Puzzle, named: Map<Room, Text>) -> Html {
-  "{floors(puzzle)}{drawing.house(puzzle.plan, named)}"
+fn house(entry: Entry) -> Html {
+  "{floors(entry.puzzle)}{drawing.house(entry.puzzle.plan, entry.named)}"
 }
 
 fn floors(puzzle: Puzzle) -> List<Html> {
@@ -114,7 +115,8 @@ fn trail(steps: [Step], length: Length) -> Text {
   poses(steps).map(pose => middle(pose, length)).map(at => "{at.x},{at.y}").join(" ")
 }
 
-fn summary(puzzle: Puzzle, named: Map<Room, Text>) -> Html {
+fn summary(entry: Entry) -> Html {
+  puzzle = entry.puzzle
   swings = puzzle.key.count(step => step.move.is_swing)
   sample = drawing.sweep(drawing.Point { x: 0, y: 0 }, 3, :swing_down_right, :across)
   turns = stops.of(puzzle)
@@ -122,7 +124,9 @@ fn summary(puzzle: Puzzle, named: Map<Room, Text>) -> Html {
   var rooms = List<Html>()
   for line, stop in turns {
     y = 270 + line * line_height
-    rooms.push("<text x='446' y='{y}'>the {named[stop.room]}, at move {stop.from_start}</text>")
+    rooms.push(
+      "<text x='446' y='{y}'>the {entry.named[stop.room]}, at move {stop.from_start}</text>"
+    )
   }
 
   """
@@ -156,17 +160,11 @@ const panels_height = 606
 const below_map = 392
 const below_heading = 72
 
-fn panels(
-  puzzle: Puzzle,
-  named: Map<Room, Text>,
-  style: Style,
-  shown: [Stage],
-  columns: Int,
-) -> List<Html> {
+fn panels(entry: Entry, style: Style, shown: [Stage], columns: Int) -> List<Html> {
   var cells = List<Html>()
   for at, stage in shown {
     (x, y) = (at % columns * cell_width, at / columns * cell_height)
-    cells.push("<g transform='translate({x} {y})'>{panel(puzzle, named, style, stage)}</g>\n")
+    cells.push("<g transform='translate({x} {y})'>{panel(entry, style, stage)}</g>\n")
   }
 
   cells
@@ -184,8 +182,8 @@ fn scale_for(count: Int, columns: Int) -> F64 {
   )
 }
 
-fn panel(puzzle: Puzzle, named: Map<Room, Text>, style: Style, stage: Stage) -> Html {
-  (floor, length) = (puzzle.plan.floor, puzzle.plan.length)
+fn panel(entry: Entry, style: Style, stage: Stage) -> Html {
+  (floor, length) = (entry.puzzle.plan.floor, entry.puzzle.plan.length)
   window = stages.window(length)
   left = window_start(stage.area.left, stage.area.right, window, floor.width)
   top = window_start(stage.area.top, stage.area.bottom, window, floor.height)
@@ -196,7 +194,7 @@ fn panel(puzzle: Puzzle, named: Map<Room, Text>, style: Style, stage: Stage) -> 
   var numbers = List<Html>()
   for at, pose in positions { numbers.push(number(stage.first + at, pose, length, style)) }
 
-  note = if stage.side_room is some(room) { "Turn in the {named[room]}" } else { "" }
+  note = if stage.side_room is some(room) { "Turn in the {entry.named[room]}" } else { "" }
   """
     <text y="13" font-size="11" font-weight="bold">{stage.first} to {stage.first + stage.steps.size}</text>
     <text x="190" y="13" font-size="10" text-anchor="end" fill="{side_room_color}">{note}</text>

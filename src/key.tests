@@ -1,4 +1,5 @@
 import ./child
+import ./floor { Room }
 import ./maker
 import ./reading {
   Patch, around, expect_house, expect_sweeps, floor_of, in_squares, ladder_patch, ladders,
@@ -10,8 +11,7 @@ import ./svg { Mark, Picture }
 
 // A puzzle, and its key as read back. The map and the panels are measured in squares.
 data Sample {
-  puzzle: Puzzle,
-  named: Map<Room, Text>,
+  entry: Entry,
   pictures: List<Picture>,  // The page and the rest, in the page's own units.
   map: Picture,
   panels: List<Picture>,
@@ -23,11 +23,10 @@ fn sample() -> Sample {
 }
 
 fn sample_of(level: maker.Level, seed: u32) -> Sample {
-  puzzle = maker.make(level, seed)
-  named = drawing.room_names(puzzle.plan, seed)
-  pictures = svg.read(draw(puzzle, named, ""))
+  entry = Entry(level, seed)
+  pictures = svg.read(draw(entry))
   panels = pictures[2..].map(panel => in_squares(panel))
-  Sample { puzzle, named, pictures, map: in_squares(pictures[1]), panels }
+  Sample { entry, pictures, map: in_squares(pictures[1]), panels }
 }
 
 fn positions_of(steps: [Step]) -> List<Pose> {
@@ -55,14 +54,15 @@ fn steps_in(panel: Picture, puzzle: Puzzle) -> List<Step> {
 
 test "the map and each panel have the house that was searched" {
   set_time_limit(120s)
-  Sample { puzzle, named, map, panels, .. } = sample()
-  for picture in [map] + panels { expect_house(picture, puzzle.plan, named) }
+  Sample { entry, map, panels, .. } = sample()
+  for picture in [map] + panels { expect_house(picture, entry) }
   expect (walls(map) + [reading.mat(map)]).all(part => patch(map.frame).holds(part))
 }
 
 test "every position is numbered in order, inside its picture and clear of the other numbers" {
   set_time_limit(120s)
-  Sample { puzzle, panels, .. } = sample()
+  Sample { entry, panels, .. } = sample()
+  puzzle = entry.puzzle
   positions = positions_of(puzzle.key)
   var next = 0
   for panel in panels {
@@ -85,7 +85,8 @@ test "every position is numbered in order, inside its picture and clear of the o
 
 test "a panel outlines the ladder at each of its numbers, and ends with the wooden one" {
   set_time_limit(120s)
-  Sample { puzzle, map, panels, .. } = sample()
+  Sample { entry, map, panels, .. } = sample()
+  puzzle = entry.puzzle
   expect around(only(ladders(map))) == ladder_patch(puzzle.plan.start, puzzle.plan.length)
   for panel in panels {
     shapes =
@@ -97,8 +98,9 @@ test "a panel outlines the ladder at each of its numbers, and ends with the wood
 
 test "each drawn sweep joins its two positions, and misses the walls on the child's page" {
   set_time_limit(120s)
-  Sample { puzzle, named, map, panels, .. } = sample()
-  paper_walls = walls(in_squares(svg.read(sheet.draw(puzzle, named, ""))[0]))
+  Sample { entry, map, panels, .. } = sample()
+  puzzle = entry.puzzle
+  paper_walls = walls(in_squares(svg.read(sheet.draw(entry))[0]))
   expect walls(map) == paper_walls
   expect_sweeps(map, puzzle.key, puzzle.plan.length, paper_walls)
   for panel in panels {
@@ -117,7 +119,8 @@ fn middles(steps: [Step], length: Int) -> List<(Int, Int)> {
 
 test "the trails and the tinted rooms are what the legend says they are" {
   set_time_limit(120s)
-  Sample { puzzle, pictures, map, panels, .. } = sample()
+  Sample { entry, pictures, map, panels, .. } = sample()
+  puzzle = entry.puzzle
   (page, length) = (pictures[0], puzzle.plan.length)
   carried = legend_for(page, "The trail of the ladder's middle").get("stroke")
   walked = legend_for(page, "A shortest walk, of {puzzle.walk.size} steps").get("stroke")
@@ -136,7 +139,8 @@ test "the trails and the tinted rooms are what the legend says they are" {
 
 test "the summary has the key's moves and swings, and its first turn in each side room" {
   set_time_limit(120s)
-  Sample { puzzle, named, pictures, .. } = sample()
+  Sample { entry, pictures, .. } = sample()
+  puzzle = entry.puzzle
   lines = pictures[0].marks.map(mark => mark.text)
   swings = puzzle.key.count(step => step.from.axis != step.to.axis)
   expect lines.has(
@@ -146,7 +150,7 @@ test "the summary has the key's moves and swings, and its first turn in each sid
   var seen = Set<Room>(), turns = List<Text>()
   for at, step in puzzle.key {
     room = side_room_of(step, puzzle) else continue
-    if not seen.has(room) { turns.push("the {named[room]}, at move {at + 1}") }
+    if not seen.has(room) { turns.push("the {entry.named[room]}, at move {at + 1}") }
     seen.add(room)
   }
 
@@ -157,14 +161,15 @@ test "the summary has the key's moves and swings, and its first turn in each sid
 test "a panel's heading has its first and last numbers, and every side room that it turns in" {
   set_time_limit(120s)
   (level, seed) = each(samples.printed + samples.many)
-  Sample { puzzle, named, pictures, panels, .. } = sample_of(level, seed)
+  Sample { entry, pictures, panels, .. } = sample_of(level, seed)
+  puzzle = entry.puzzle
   for at, panel in panels {
     frame = patch(pictures[at + 2].frame)
     above = Patch { ..frame, top: frame.top - (frame.bottom - frame.top) / 10, bottom: frame.top }
     heading = pictures[0].marks.filter(mark => mark.tag == "text" and above.holds(around(mark)))
     drawn = drawn_numbers(panel)
     rooms = steps_in(panel, puzzle).filter_map(step => side_room_of(step, puzzle))
-    notes = rooms.map(room => "Turn in the {named[room]}")
+    notes = rooms.map(room => "Turn in the {entry.named[room]}")
     expect heading.size == 2 and heading[0].text == "{drawn[0].0} to {drawn[drawn.size - 1].0}"
     expect notes.is_empty() == (heading[1].text == "")
     expect notes.all(note => note == heading[1].text)
@@ -172,8 +177,7 @@ test "a panel's heading has its first and last numbers, and every side room that
 }
 
 test "two turns in side rooms that are next to each other both get a heading" {
-  puzzle = maker.make(:easy, samples.close_turns)
-  page = draw(puzzle, drawing.room_names(puzzle.plan, samples.close_turns), "")
+  page = draw(Entry(:easy, samples.close_turns))
   expect reading.each_between(page, ">Turn in the ", "<") == ["Aviary", "Cinema"]
 }
 
@@ -209,7 +213,8 @@ test "the samples include a crowded key, and one with more than 99 moves" {
 }
 
 test "a room that the ladder has to turn in isn't tinted or named if it lacks a wall" {
-  Sample { puzzle, named, pictures, map, .. } = sample_of(:easy, 6)
+  Sample { entry, pictures, map, .. } = sample_of(:easy, 6)
+  puzzle = entry.puzzle
   rooms = puzzle.plan.rooms.filter(room => {
     puzzle.plan.route(room) is none and not puzzle.walk.any(step => room.has(step.to.x, step.to.y))
   })
@@ -218,5 +223,5 @@ test "a room that the ladder has to turn in isn't tinted or named if it lacks a 
     else panic("the sample should have one such room")
   expect reading.side_rooms(pictures)
     == rooms.filter(room => room != open).map(room => room_patch(room))
-  expect not pictures[0].marks.any(mark => mark.text.contains("the {named[open]}"))
+  expect not pictures[0].marks.any(mark => mark.text.contains("the {entry.named[open]}"))
 }

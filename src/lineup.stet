@@ -1,8 +1,6 @@
 // Which puzzles a book has, and in what order.
-import ./drawing
-import ./floor { Room }
+import ./entry { Entry }
 import ./maker { Level }
-import ./puzzle { Puzzle }
 
 const most_puzzles = 30
 
@@ -35,17 +33,6 @@ fn Counts.at(self, level: Level) -> Count {
     :hard => @hard
   }
 }
-
-// A puzzle, with all else that its pages show.
-pub data Entry { level: Level, seed: u32, puzzle: Puzzle, named: Map<Room, Text> }
-
-pub fn Entry.new(level: Level, seed: u32) -> Entry {
-  puzzle = maker.make(level, seed)
-  named = drawing.room_names(puzzle.plan, seed)
-  Entry { level, seed, puzzle, named }
-}
-
-pub fn Entry.caption(self) -> Text { "level {@level.name}, seed {@seed}" }
 
 // Each level takes `seed` and those that follow. The sort is stable, so ties stay in that order.
 pub fn choose(counts: Counts, seed: u32) -> List<Entry> {

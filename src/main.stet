@@ -1,8 +1,9 @@
 import cli
 import io
 import ./book { Book }
+import ./entry { Entry }
 import ./key
-import ./lineup { Counts, Entry }
+import ./lineup { Counts }
 import ./maker { Level }
 import ./sheet
 
@@ -49,11 +50,10 @@ fn save_puzzle(folder: Path, level: Level, seed: u32) {
   io.make_folders(folder)
 
   entry = Entry(level, seed)
-  (puzzle, named, caption) = (entry.puzzle, entry.named, entry.caption())
   stem = "ladder-{level.name}-{seed}"
-  io.save("{folder}/{stem}-plan.svg", sheet.draw(puzzle, named, caption))
-  io.save("{folder}/{stem}-key.svg", key.draw(puzzle, named, caption))
-  Console.print("Saved {stem}-plan.svg and {stem}-key.svg ({puzzle.key.size} moves).")
+  io.save("{folder}/{stem}-plan.svg", sheet.draw(entry))
+  io.save("{folder}/{stem}-key.svg", key.draw(entry))
+  Console.print("Saved {stem}-plan.svg and {stem}-key.svg ({entry.puzzle.key.size} moves).")
 }
 
 fn save_book(folder: Path, name: Str, counts: Counts, seed: u32, is_two_sided: Bool) {

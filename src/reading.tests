@@ -1,4 +1,5 @@
 // Reads a page back, to test what's on the paper and not what was meant to be.
+import ./entry { Entry }
 import ./floor { Room, Tile }
 import ./ladder { Pose }
 import ./puzzle { Plan, Puzzle }
@@ -332,7 +333,8 @@ fn tile_patch(x: Int, y: Int) -> Patch {
 }
 
 // Checks a picture's grid, walls, pillars, mat and rooms.
-pub fn expect_house(picture: Picture, plan: Plan, named: Map<Room, Text>) {
+pub fn expect_house(picture: Picture, entry: Entry) {
+  plan = entry.puzzle.plan
   (width, height) = (plan.floor.width, plan.floor.height)
   upright = List.filled_by(width, x => Patch {
     left: 100 * x,
@@ -373,7 +375,7 @@ pub fn expect_house(picture: Picture, plan: Plan, named: Map<Room, Text>) {
   floors = under.filter(mark => mark.tag == "path").map(mark => around(mark))
   for room in plan.rooms {
     expect floors.has(room_patch(room))
-    expect_name(picture, plan, room, named[room])
+    expect_name(picture, plan, room, entry.named[room])
   }
 }
 

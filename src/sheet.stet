@@ -1,12 +1,13 @@
 // The page that a child gets: the floor plan, the rules, and ladders to cut out.
 import markup
 import ./drawing { capsule, ink, middle, outline, page, page_width, placed, wooden_ladder }
+import ./entry { Entry }
 import ./floor { Room, square_size }
 import ./ladder { Length }
-import ./puzzle { Plan, Puzzle }
+import ./puzzle { Plan }
 
-pub fn draw(puzzle: Puzzle, named: Map<Room, Text>, caption: Str) -> Text {
-  page("Carry the Ladder Through: {caption}", content(puzzle, named, caption))
+pub fn draw(entry: Entry) -> Text {
+  page("Carry the Ladder Through: {entry.caption()}", content(entry))
 }
 
 // A ladder as it's printed. A larger house has smaller squares, so a length alone doesn't say which
@@ -31,34 +32,30 @@ pub fn PaperLadder.draw(self, x: Int, y: Int, label: Str? = none) -> Html {
 }
 
 // The ladders to cut out are on the same page, unless they have a `ladders_page` of their own.
-pub fn content(
-  puzzle: Puzzle,
-  named: Map<Room, Text>,
-  caption: Str,
-  ladders_page: Int? = none,
-) -> Html {
-  plan = puzzle.plan
+pub fn content(entry: Entry, ladders_page: Int? = none) -> Html {
+  plan = entry.puzzle.plan
   ladder = ladder_for(plan)
   scale = ladder.scale()
   left = (F64(page_width) - scale * F64(max(plan.floor.width, plan.mat.x + 1) * square_size)) / 2.0
   """
     <text x="380" y="42" font-size="32" font-weight="bold" text-anchor="middle">Carry the Ladder Through</text>
-    <text x="380" y="70" font-size="15" text-anchor="middle">Steer the ladder from START until one end is on the EXIT mat. Can you do it in {puzzle.key.size} moves?</text>
+    <text x="380" y="70" font-size="15" text-anchor="middle">Steer the ladder from START until one end is on the EXIT mat. Can you do it in {entry.puzzle.key.size} moves?</text>
     <g transform="translate({left.to_fixed(1)} 94) scale({scale.to_fixed(3)})">
-    {floor_plan(plan, named)}
+    {floor_plan(entry)}
     </g>
     {if ladders_page is some(number) { where_to_find(number) } else { cut_outs(ladder) }}
     {rules(plan.length)}
-    {drawing.caption(caption)}
+    {drawing.caption(entry.caption())}
     """
 }
 
 // The tinted house and its START, in the floor's own units.
-pub fn floor_plan(plan: Plan, named: Map<Room, Text>) -> Html {
+pub fn floor_plan(entry: Entry) -> Html {
+  plan = entry.puzzle.plan
   start = middle(plan.start, plan.length)
   """
     {floors(plan.rooms)}
-    {drawing.house(plan, named)}
+    {drawing.house(plan, entry.named)}
     <g fill="white" stroke="#b86e00" stroke-width="0.8" stroke-dasharray="2.5 1.5">{placed(plan.start, capsule(plan.length))}</g>
     <text x="{start.x}" y="{start.y + 2}" font-size="7" font-weight="bold" text-anchor="middle" fill="#b86e00">START</text>
     """

@@ -1,4 +1,5 @@
 import ./maker
+import ./puzzle { Puzzle }
 import ./reading {
   Patch, around, each_between, expect_house, hundredths, in_squares, ladder_patch, ladders, only,
   patch, with_text,
@@ -6,24 +7,24 @@ import ./reading {
 import ./samples { study_plan }
 import ./svg { Mark, Picture }
 
-fn sample_page() -> (Puzzle, Map<Room, Text>, Picture) {
+fn sample() -> Entry {
   (level, seed) = each(samples.printed)
-  puzzle = maker.make(level, seed)
-  named = drawing.room_names(puzzle.plan, seed)
-  (puzzle, named, in_squares(only_picture(draw(puzzle, named, ""))))
+  Entry(level, seed)
 }
 
-fn only_picture(sheet: Str) -> Picture {
-  [picture] = svg.read(sheet) else panic("expected one picture")
-  picture
+// Its page as read back, measured in squares.
+fn paper_of(entry: Entry) -> Picture {
+  [picture] = svg.read(draw(entry)) else panic("expected one picture")
+  in_squares(picture)
 }
 
 fn dashed(marks: [Mark]) -> List<Mark> { marks.filter(mark => mark.get("stroke-dasharray") != "") }
 
 test "the page has the house that was searched, with its mat, its start and its fewest moves" {
   set_time_limit(120s)
-  (puzzle, named, paper) = sample_page()
-  expect_house(paper, puzzle.plan, named)
+  entry = sample()
+  (puzzle, paper) = (entry.puzzle, paper_of(entry))
+  expect_house(paper, entry)
 
   start = around(only(dashed(ladders(paper))))
   expect start == ladder_patch(puzzle.plan.start, puzzle.plan.length)
@@ -33,7 +34,8 @@ test "the page has the house that was searched, with its mat, its start and its 
 
 test "a ladder that's cut out fits the start, has a dot to swing about at each end, and spoils nothing" {
   set_time_limit(120s)
-  (puzzle, _, paper) = sample_page()
+  entry = sample()
+  (puzzle, paper) = (entry.puzzle, paper_of(entry))
   box = around(only(dashed(paper.marks).filter(mark => mark.get("fill") == "none")))
   cut_outs = ladders(paper).map(mark => around(mark)).filter(ladder => box.holds(ladder))
   expect cut_outs.size == 2 and not cut_outs[0].overlaps(cut_outs[1])
@@ -55,7 +57,7 @@ test "a ladder that's cut out fits the start, has a dot to swing about at each e
 
 test "the ladders to cut out have the plan's scale, and the shape of the start" {
   puzzle = Puzzle.of(study_plan()) else panic("the plan wasn't kept")
-  sheet = draw(puzzle, drawing.room_names(puzzle.plan, 0), "")
+  sheet = draw(Entry.of(puzzle, :easy, 0))
   expect each_between(sheet, "scale(", ")")[..3] == ["4.500", "4.500", "4.500"]
   expect each_between(sheet, "<rect x='-6' ", "/>")[..3]
     .all(shape => shape == "y='-6' width='52' height='12' rx='6'")
@@ -80,12 +82,11 @@ fn is_squeezed(plan: Plan, room: Room) -> Bool {
 
 test "a room's name isn't under a pillar, even if no two of its free squares are side by side" {
   (level, seed) = each((maker.Level.easy, u32(1051)), (maker.Level.hard, u32(413)))
-  puzzle = maker.make(level, seed)
-  expect puzzle.plan.rooms.any(room => is_squeezed(puzzle.plan, room))
+  entry = Entry(level, seed)
+  (plan, paper) = (entry.puzzle.plan, paper_of(entry))
+  expect plan.rooms.any(room => is_squeezed(plan, room))
 
-  named = drawing.room_names(puzzle.plan, seed)
-  paper = in_squares(only_picture(draw(puzzle, named, "")))
-  for _, name in named {
+  for _, name in entry.named {
     middle = around(with_text(paper, name)).grown(10)
     expect not reading.walls(paper).any(wall => wall.overlaps(middle))
   }

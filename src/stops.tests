@@ -1,4 +1,4 @@
-import ./drawing
+import ./entry { Entry }
 import ./maker
 import ./puzzle { Plan }
 import ./samples
@@ -6,8 +6,7 @@ import ./search { Mover, explore }
 
 test "a hard puzzle's stops are in the key's order, and not in the order of its rooms" {
   set_time_limit(120s)
-  puzzle = maker.make(:hard, 57)
-  named = drawing.room_names(puzzle.plan, 57)
+  Entry { puzzle, named, .. } = Entry(:hard, 57)
   expect of(puzzle).map(stop => (named[stop.room], stop.from_start, stop.to_go))[0]
     == ("Map Room", 10, 90)
   expect of(puzzle).map(stop => named[stop.room]) == ["Map Room", "Pottery", "Bathroom"]

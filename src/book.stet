@@ -142,7 +142,7 @@ fn Book.plan(self, at: Size) -> Html {
 fn Book.key(self, at: Size, part: Size) -> Html {
   entry = @entries[at]
   """
-    {key.book_page(entry, part, id: @number_of(:key(at, part)))}
+    {key.book_page(entry, part, @number_of(:key(at, part)))}
     <text x="740" y="44" font-size="22" font-weight="bold" text-anchor="end">Puzzle {at + 1}</text>
     {drawing.caption(entry.caption())}
     """

@@ -1,6 +1,6 @@
 // The answer: a map of the whole route, and then each stage with its positions numbered.
 import markup
-import ./drawing { capsule, ink, middle, outline, page, placed, sweeps, wooden_ladder }
+import ./drawing { capsule, ink, middle, outline, placed, sweeps, wooden_ladder }
 import ./entry { Entry }
 import ./floor { square_size }
 import ./ladder { Length, Pose }
@@ -14,34 +14,15 @@ const walker_color = "#1668c7"
 const side_room_tint = "#e9d8fa"
 const side_room_color = "#9b2fc9"
 
-// What differs between a key that has one page and a key in a book.
-data Style {
-  house: Html,             // Shows the house, which a page defines once for all its pictures.
-  long_number: Lettering,  // For positions from 100 on.
-}
+// A key has a file of its own, or is on numbered pages of a book.
+type Page = single | in_book(number: Int)
 
-data Lettering { size: Int, baseline: F64 }
-
-const short_number = Lettering { size: 11, baseline: 3.8 }
-
+// A single key, which is all on one page.
 pub fn draw(entry: Entry) -> Text {
-  style = Style {
-    house: `<use href="#house"/>`,
-    long_number: Lettering { ..short_number, size: 8 },
-  }
-
-  all_stages = stages.split(entry.puzzle)
-  count = all_stages.size
-  columns = List.filled_by(count, n => n + 1).max_by(n => scale_for(count, n))
-    else panic("a key has a move")
-  cells = panels(entry, style, all_stages, columns)
-  page(
+  drawing.page(
     "Key to Carry the Ladder Through: {entry.caption()}",
     """
-      <defs><g id="house">{house(entry)}</g></defs>
-      {overview(entry.puzzle, style)}
-      {summary(entry)}
-      {centered(cells, columns, scale_for(count, columns), below_map)}
+      {content(entry, :single, stages.split(entry.puzzle))}
       {drawing.caption(entry.caption())}
       """,
   )
@@ -60,30 +41,50 @@ pub fn paginate(puzzle: Puzzle) -> List<List<Stage>> {
   [copy first] + further
 }
 
-// One of those pages, counted from 0. A book is one file, so no two of its pages may share an `id`.
-pub fn book_page(entry: Entry, part: Size, id: Int) -> Html {
-  style = Style {
-    house: "<use href='#house-{id}'/>",
-    long_number: Lettering { size: 7, baseline: 2.6 },
-  }
+// One of those pages, counted from 0.
+pub fn book_page(entry: Entry, part: Size, page_number: Int) -> Html {
+  content(entry, :in_book(page_number), paginate(entry.puzzle)[part])
+}
 
-  heading: Html = if part == 0 {
-    "{overview(entry.puzzle, style)}{summary(entry)}"
+// A page that shows these stages. The one where the key begins has its map and summary too.
+fn content(entry: Entry, page: Page, shown: [Stage]) -> Html {
+  (heading, top): (Html, Int) = if shown[0].first == 0 {
+    (opening(entry, page), below_map)
   } else {
-    "<text x='20' y='44' font-size='30' font-weight='bold'>The Key, continued</text>"
+    (
+      "<text x='20' y='44' font-size='30' font-weight='bold'>The Key, continued</text>",
+      below_heading,
+    )
   }
 
-  cells = panels(entry, style, paginate(entry.puzzle)[part], book_columns)
-  scale = F64(panels_width) / F64(book_columns * cell_width)
   """
-    <defs><g id="house-{id}">{house(entry)}</g></defs>
+    <defs>{define_house(entry, page)}</defs>
     {heading}
-    {centered(cells, book_columns, scale, if part == 0 { below_map } else { below_heading })}
+    {panels(entry, page, shown, top)}
     """
 }
 
-fn house(entry: Entry) -> Html {
-  "{floors(entry.puzzle)}{drawing.house(entry.puzzle.plan, entry.named)}"
+fn opening(entry: Entry, page: Page) -> Html {
+  // It doesn't show, but a seed's files stay the same, byte for byte.
+  line_break = if page == :single { "\n" } else { "" }
+  "{overview(entry.puzzle, page)}{line_break}{summary(entry)}"
+}
+
+// A page defines the house once for all its pictures. A book is one file, so no two of its pages
+// may share an id.
+fn define_house(entry: Entry, page: Page) -> Html {
+  house: Html = "{floors(entry.puzzle)}{drawing.house(entry.puzzle.plan, entry.named)}"
+  match page {
+    :single => "<g id=\"house\">{house}</g>"
+    :in_book(number) => "<g id=\"house-{number}\">{house}</g>"
+  }
+}
+
+fn show_house(page: Page) -> Html {
+  match page {
+    :single => `<use href="#house"/>`
+    :in_book(number) => "<use href='#house-{number}'/>"
+  }
 }
 
 fn floors(puzzle: Puzzle) -> List<Html> {
@@ -93,12 +94,12 @@ fn floors(puzzle: Puzzle) -> List<Html> {
   })
 }
 
-fn overview(puzzle: Puzzle, style: Style) -> Html {
+fn overview(puzzle: Puzzle, page: Page) -> Html {
   plan = puzzle.plan
   ladder = wooden_ladder(plan.length)
   """
     <svg x="16" y="12" width="370" height="370" viewBox="{drawing.whole_house(plan.floor)}">
-    {style.house}
+    {show_house(page)}
     {sweeps(puzzle.key, plan.length)}
     {placed(plan.start, ladder)}
     <g fill="none" stroke-width="2.2" stroke-linecap="round" stroke-linejoin="round">
@@ -154,35 +155,40 @@ fn summary(entry: Entry) -> Html {
 const cell_width = 200
 const cell_height = 216
 const panels_width = 730
-const panels_height = 606
 
-// How far down the page the panels begin.
+// How far down the page the panels begin, and how far they may go.
 const below_map = 392
 const below_heading = 72
+const panels_bottom = 998
 
-fn panels(entry: Entry, style: Style, shown: [Stage], columns: Int) -> List<Html> {
+fn panels(entry: Entry, page: Page, shown: [Stage], top: Int) -> Html {
+  columns = columns_for(page, shown.size, top)
   var cells = List<Html>()
   for at, stage in shown {
     (x, y) = (at % columns * cell_width, at / columns * cell_height)
-    cells.push("<g transform='translate({x} {y})'>{panel(entry, style, stage)}</g>\n")
+    cells.push("<g transform='translate({x} {y})'>{panel(entry, page, stage)}</g>\n")
   }
 
-  cells
-}
-
-fn centered(cells: List<Html>, columns: Int, scale: F64, top: Int) -> Html {
+  scale = scale_for(shown.size, columns, top)
   left = 20.0 + (F64(panels_width) - scale * F64(columns * cell_width)) / 2.0
   "<g transform='translate({left.to_fixed(1)} {top}) scale({scale.to_fixed(3)})'>{cells}</g>"
 }
 
-fn scale_for(count: Int, columns: Int) -> F64 {
+// A single key has as many columns as make its panels largest.
+fn columns_for(page: Page, count: Int, top: Int) -> Int {
+  if page is :in_book(_) { return book_columns }
+  List.filled_by(count, n => n + 1).max_by(n => scale_for(count, n, top))
+    else panic("a key has a move")
+}
+
+fn scale_for(count: Int, columns: Int, top: Int) -> F64 {
   min(
     F64(panels_width) / F64(columns * cell_width),
-    F64(panels_height) / F64(count.ceil_div(columns) * cell_height),
+    F64(panels_bottom - top) / F64(count.ceil_div(columns) * cell_height),
   )
 }
 
-fn panel(entry: Entry, style: Style, stage: Stage) -> Html {
+fn panel(entry: Entry, page: Page, stage: Stage) -> Html {
   (floor, length) = (entry.puzzle.plan.floor, entry.puzzle.plan.length)
   window = stages.window(length)
   left = window_start(stage.area.left, stage.area.right, window, floor.width)
@@ -192,14 +198,16 @@ fn panel(entry: Entry, style: Style, stage: Stage) -> Html {
   positions = poses(stage.steps)
   outlines = positions.map(pose => placed(pose, capsule(length)))
   var numbers = List<Html>()
-  for at, pose in positions { numbers.push(number(stage.first + at, pose, length, style)) }
+  for at, pose in positions {
+    numbers.push(position_number(stage.first + at, pose, length, page))
+  }
 
   note = if stage.side_room is some(room) { "Turn in the {entry.named[room]}" } else { "" }
   """
     <text y="13" font-size="11" font-weight="bold">{stage.first} to {stage.first + stage.steps.size}</text>
     <text x="190" y="13" font-size="10" text-anchor="end" fill="{side_room_color}">{note}</text>
     <svg y="18" width="190" height="190" viewBox="{left * square_size - 4} {top * square_size - 4} {size} {size}">
-    {style.house}
+    {show_house(page)}
     <g fill="#ffd98a" fill-opacity="0.55" stroke="{ladder_color}" stroke-width="0.7">{outlines}</g>
     {sweeps(stage.steps, length)}
     {placed(positions[positions.size - 1], wooden_ladder(length))}
@@ -215,9 +223,22 @@ fn window_start(low: Int, high: Int, window: Int, house: Int) -> Int {
   max(min((low + high - window) / 2, max(house, high) - window), 0)
 }
 
-fn number(moves: Int, pose: Pose, length: Length, style: Style) -> Html {
+data Lettering { size: Int, baseline: F64 }
+
+// Three digits need smaller type than two. A single key that's so long is shrunk to fit its page,
+// so it takes the largest size that's no wider than a disc. A book's panels aren't shrunk, so it
+// can go one size smaller, which clears the disc's rim.
+fn lettering(moves: Int, page: Page) -> Lettering {
+  if moves < 100 { return Lettering { size: 11, baseline: 3.8 } }
+  match page {
+    :single => Lettering { size: 8, baseline: 3.8 }
+    :in_book(_) => Lettering { size: 7, baseline: 2.6 }
+  }
+}
+
+fn position_number(moves: Int, pose: Pose, length: Length, page: Page) -> Html {
   at = middle(pose, length)
-  Lettering { size, baseline } = if moves < 100 { short_number } else { style.long_number }
+  Lettering { size, baseline } = lettering(moves, page)
   """
     <g class="position" transform="translate({at.x} {at.y})"><circle r="8.8" fill="white" stroke="{ink}" stroke-width="0.7"/><text y="{baseline}" font-size="{size}">{moves}</text></g>
     """

@@ -1,7 +1,7 @@
 // Many puzzles in one file to print.
 import markup
 import ./boxes
-import ./drawing
+import ./drawing { margin, page_width }
 import ./entry { Entry }
 import ./hints { second_hints_on_a_page }
 import ./key
@@ -123,7 +123,7 @@ fn Book.draw_page(self, page: Page) -> Html {
     "Page {number}",
     """
       {content}
-      <text x="20" y="1008" font-size="13" font-weight="bold">Page {number}</text>
+      <text x="{margin}" y="1008" font-size="13" font-weight="bold">Page {number}</text>
       """,
   )
 }
@@ -134,7 +134,7 @@ fn Book.plan(self, at: Size) -> Html {
   answer = @number_of(:key(at, 0))
   """
     {sheet.content(@entries[at], @ladders_page())}
-    <text x="20" y="42" font-size="18" font-weight="bold">Puzzle {at + 1}</text>
+    <text x="{margin}" y="42" font-size="18" font-weight="bold">Puzzle {at + 1}</text>
     <text x="340" y="1008" font-size="13" text-anchor="middle">First hint: page {first_hint}. Second hint: page {second_hint}. Key: page {answer}.</text>
     """
 }
@@ -143,7 +143,7 @@ fn Book.key(self, at: Size, part: Size) -> Html {
   entry = @entries[at]
   """
     {key.book_page(entry, part, @number_of(:key(at, part)))}
-    <text x="740" y="44" font-size="22" font-weight="bold" text-anchor="end">Puzzle {at + 1}</text>
+    <text x="{page_width - margin}" y="44" font-size="22" font-weight="bold" text-anchor="end">Puzzle {at + 1}</text>
     {drawing.caption(entry.caption())}
     """
 }

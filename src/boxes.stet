@@ -1,6 +1,6 @@
 // The last page of a two-sided book, which has its ladders in boxes to cut out.
 import markup
-import ./drawing { ink }
+import ./drawing { content_width, ink, margin }
 import ./entry { Entry }
 import ./sheet { PaperLadder, ladder_for }
 
@@ -59,7 +59,8 @@ const box_gap = 40
 pub fn draw(entries: [Entry]) -> Html {
   var drawn = List<Html>()
   for at, box in of(entries) {
-    drawn.push("<g transform='translate(20 {80 + at * (box_height + box_gap)})'>{box.draw()}</g>\n")
+    top = 80 + at * (box_height + box_gap)
+    drawn.push("<g transform='translate({margin} {top})'>{box.draw()}</g>\n")
   }
 
   """
@@ -72,8 +73,8 @@ pub fn draw(entries: [Entry]) -> Html {
 fn LadderBox.draw(self) -> Html {
   ladders = [100, 180].flat_map(y => [130, 360, 590].map(x => @ladder.draw(x, y, @heading())))
   """
-    <rect width="720" height="{box_height}" rx="10" fill="none" stroke="{ink}" stroke-dasharray="7 5"/>
-    <text x="360" y="42" font-size="18" font-weight="bold" text-anchor="middle">{@heading()}</text>
+    <rect width="{content_width}" height="{box_height}" rx="10" fill="none" stroke="{ink}" stroke-dasharray="7 5"/>
+    <text x="{content_width / 2}" y="42" font-size="18" font-weight="bold" text-anchor="middle">{@heading()}</text>
     {ladders}
     """
 }

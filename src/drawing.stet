@@ -1,5 +1,5 @@
-// The parts that the puzzle sheet and the key share. Houses and ladders are drawn in the floor's
-// own units, and pages in quarters of a millimeter.
+// The parts that the pages share. Houses and ladders are drawn in the floor's own units, and pages
+// in quarters of a millimeter.
 import markup
 import random
 import ./floor { Floor, Room, Square, Tile, half_width, square_size, tile_pitch }
@@ -11,9 +11,18 @@ import ./search { Step }
 pub const page_width = 760
 pub const page_height = 1016
 
+// A page has a margin on its left and on its right.
+pub const margin = 20
+pub const content_width = page_width - 2 * margin
+
 pub const ink = "#33303d"
+const faint_ink = "#6d6880"
+pub const ladder_color = "#b86e00"  // For where the ladder goes: START, its trail and its outlines.
 const wood = "#f6b73c"
+const wood_edge = "#7a4a12"
+const pivot_color = "#d1342f"
 const swept = "#ff6f59"
+const arrow_color = "#b3251f"
 
 // A page as a file of its own.
 pub fn page(title: Str, content: Html) -> Text { page_element(title, content).xml() }
@@ -31,7 +40,7 @@ pub fn page_element(title: Str, content: Html) -> Html {
 
 pub fn caption(words: Str) -> Html {
   """
-    <text x="740" y="1008" font-size="10" text-anchor="end" fill="#6d6880">{words}</text>
+    <text x="{page_width - margin}" y="1008" font-size="10" text-anchor="end" fill="{faint_ink}">{words}</text>
     """
 }
 
@@ -56,8 +65,8 @@ pub fn wooden_ladder(length: Length) -> Html {
   span = (length - 1) * square_size
   holes = List.filled_by(span / 10 - 1, at => "M{6 + 10 * at} -3.4h8v6.8h-8z").join("")
   """
-    <g fill="{wood}" stroke="#7a4a12" stroke-width="0.6">{capsule(length)}<path d="{holes}" fill="#fffaf0"/>
-    <circle r="1.8" fill="#d1342f"/><circle cx="{span}" r="1.8" fill="#d1342f"/></g>
+    <g fill="{wood}" stroke="{wood_edge}" stroke-width="0.6">{capsule(length)}<path d="{holes}" fill="#fffaf0"/>
+    <circle r="1.8" fill="{pivot_color}"/><circle cx="{span}" r="1.8" fill="{pivot_color}"/></g>
     """
 }
 
@@ -67,7 +76,7 @@ pub fn name_plate(length: Length, words: Str) -> Html {
   span = (length - 1) * square_size
   size = F64(span) / 10.0
   """
-    <rect x="3" y="-4" width="{span - 6}" height="8" fill="white" stroke="#7a4a12" stroke-width="0.6"/>
+    <rect x="3" y="-4" width="{span - 6}" height="8" fill="white" stroke="{wood_edge}" stroke-width="0.6"/>
     <text x="{span / 2}" y="{(0.35 * size).to_fixed(1)}" font-size="{size}" text-anchor="middle">{words}</text>
     """
 }
@@ -93,8 +102,8 @@ pub fn sweep(pivot: Point, length: Length, swing: Move, axis: Axis) -> Html {
   """
     <g class="sweep" transform="matrix({mirror} {pivot.x} {pivot.y})">
     <path d="M0 0H{span}A{span} {span} 0 0 1 0 {span}z" fill="{swept}" stroke="{swept}" stroke-width="{2 * radius}" stroke-linejoin="round" opacity="0.4"/>
-    <path transform="rotate(18)" d="M{arc} 0A{arc} {arc} 0 0 1 {(F64(arc) * 0.7071).to_fixed(1)} {(F64(arc) * 0.7071).to_fixed(1)}" fill="none" stroke="#b3251f" stroke-width="1.5"/>
-    <path transform="rotate(62)" d="M{arc - 4} 0h8l-4.5 7z" fill="#b3251f"/>
+    <path transform="rotate(18)" d="M{arc} 0A{arc} {arc} 0 0 1 {(F64(arc) * 0.7071).to_fixed(1)} {(F64(arc) * 0.7071).to_fixed(1)}" fill="none" stroke="{arrow_color}" stroke-width="1.5"/>
+    <path transform="rotate(62)" d="M{arc - 4} 0h8l-4.5 7z" fill="{arrow_color}"/>
     </g>
     """
 }
@@ -141,7 +150,7 @@ pub fn house(plan: Plan, named: Map<Room, Text>) -> Html {
   mat = center(plan.mat.tile())
   """
     <path d="{grid}" stroke="{ink}" stroke-opacity="0.2" stroke-width="0.4"/>
-    <g text-anchor="middle" fill="#6d6880">{labels}</g>
+    <g text-anchor="middle" fill="{faint_ink}">{labels}</g>
     <rect x="{mat.x - 10}" y="{mat.y - 10}" width="20" height="20" rx="2" fill="#23864b"/>
     <text x="{mat.x}" y="{mat.y + 3}" font-size="6" font-weight="bold" text-anchor="middle" fill="white">EXIT</text>
     {obstacles(plan.floor)}

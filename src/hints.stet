@@ -1,6 +1,6 @@
 // A book's pages of hints. A first hint names the side rooms, and a second shows a stop in each.
 import markup
-import ./drawing { center, ink, placed, sweeps, wooden_ladder }
+import ./drawing { center, ink, margin, page_width, placed, sweeps, wooden_ladder }
 import ./entry { Entry }
 import ./floor { Tile }
 import ./ladder { Length, Pose }
@@ -27,7 +27,7 @@ fn listed(puzzles: [List<Text>]) -> Html {
   gap = min(spare / hints.size, line_height)
   var y = 80, rows = List<Html>()
   for at, lines in hints {
-    rows.push("<text x='20' y='{y}' font-weight='bold'>Puzzle {at + 1}</text>\n")
+    rows.push("<text x='{margin}' y='{y}' font-weight='bold'>Puzzle {at + 1}</text>\n")
     for line in lines {
       rows.push("<text x='108' y='{y}'>{line}</text>\n")
       y += line_height
@@ -62,13 +62,13 @@ pub fn second(entries: [Entry], part: Size) -> Html {
   skipped = part * second_hints_on_a_page
   var cells = List<Html>()
   for at, entry in entries[skipped..].first_items(second_hints_on_a_page) {
-    (x, y) = (20 + at % 2 * cell_width, 60 + at / 2 * cell_height)
+    (x, y) = (margin + at % 2 * cell_width, 60 + at / 2 * cell_height)
     cells.push("<g transform='translate({x} {y})'>{cell(entry, skipped + at + 1)}</g>\n")
   }
 
   """
     <text x="20" y="44" font-size="30" font-weight="bold">Second Hints</text>
-    <text x="740" y="44" font-size="{font_size}" text-anchor="end">Each letter is on the ladder, just after a swing.</text>
+    <text x="{page_width - margin}" y="44" font-size="{font_size}" text-anchor="end">Each letter is on the ladder, just after a swing.</text>
     {cells}
     """
 }

@@ -1,6 +1,8 @@
 // The answer: a map of the whole route, and then each stage with its positions numbered.
 import markup
-import ./drawing { capsule, ink, middle, outline, placed, sweeps, wooden_ladder }
+import ./drawing {
+  capsule, ink, ladder_color, margin, middle, outline, placed, sweeps, wooden_ladder,
+}
 import ./entry { Entry }
 import ./floor { square_size }
 import ./ladder { Length, Pose }
@@ -9,7 +11,6 @@ import ./search { Step }
 import ./stages { Stage }
 import ./stops
 
-const ladder_color = "#b86e00"
 const walker_color = "#1668c7"
 const side_room_tint = "#e9d8fa"
 const side_room_color = "#9b2fc9"
@@ -170,7 +171,7 @@ fn panels(entry: Entry, page: Page, shown: [Stage], top: Int) -> Html {
   }
 
   scale = scale_for(shown.size, columns, top)
-  left = 20.0 + (F64(panels_width) - scale * F64(columns * cell_width)) / 2.0
+  left = F64(margin) + (F64(panels_width) - scale * F64(columns * cell_width)) / 2.0
   "<g transform='translate({left.to_fixed(1)} {top}) scale({scale.to_fixed(3)})'>{cells}</g>"
 }
 

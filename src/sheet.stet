@@ -1,6 +1,9 @@
 // The page that a child gets: the floor plan, the rules, and ladders to cut out.
 import markup
-import ./drawing { capsule, ink, middle, outline, page, page_width, placed, wooden_ladder }
+import ./drawing {
+  capsule, content_width, ink, ladder_color, margin, middle, outline, page, page_width, placed,
+  wooden_ladder,
+}
 import ./entry { Entry }
 import ./floor { Room, square_size }
 import ./ladder { Length }
@@ -20,7 +23,7 @@ pub fn ladder_for(plan: Plan) -> PaperLadder {
 
 // This is the plan's scale too, so the ladder fits it however the pages are printed. The mat takes
 // up one more square, on the right or at the bottom.
-fn PaperLadder.scale(self) -> F64 { 720.0 / F64((@house_size + 1) * square_size) }
+fn PaperLadder.scale(self) -> F64 { F64(content_width) / F64((@house_size + 1) * square_size) }
 
 // Draws it with its middle at (x, y), and with any `label` written on it.
 pub fn PaperLadder.draw(self, x: Int, y: Int, label: Str? = none) -> Html {
@@ -56,8 +59,8 @@ pub fn floor_plan(entry: Entry) -> Html {
   """
     {floors(plan.rooms)}
     {drawing.house(plan, entry.named)}
-    <g fill="white" stroke="#b86e00" stroke-width="0.8" stroke-dasharray="2.5 1.5">{placed(plan.start, capsule(plan.length))}</g>
-    <text x="{start.x}" y="{start.y + 2}" font-size="7" font-weight="bold" text-anchor="middle" fill="#b86e00">START</text>
+    <g fill="white" stroke="{ladder_color}" stroke-width="0.8" stroke-dasharray="2.5 1.5">{placed(plan.start, capsule(plan.length))}</g>
+    <text x="{start.x}" y="{start.y + 2}" font-size="7" font-weight="bold" text-anchor="middle" fill="{ladder_color}">START</text>
     """
 }
 
@@ -85,7 +88,7 @@ fn touches(a: Room, b: Room) -> Bool {
 fn cut_outs(ladder: PaperLadder) -> Html {
   ladders = [890, 952].map(y => ladder.draw(135, y))
   """
-    <rect x="20" y="826" width="230" height="166" rx="10" fill="none" stroke="{ink}" stroke-dasharray="7 5"/>
+    <rect x="{margin}" y="826" width="230" height="166" rx="10" fill="none" stroke="{ink}" stroke-dasharray="7 5"/>
     <text x="135" y="850" font-size="12" font-weight="bold" text-anchor="middle">Cut out a ladder (and a spare)</text>
     {ladders}
     """

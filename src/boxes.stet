@@ -1,6 +1,6 @@
 // The last page of a two-sided book, which has its ladders in boxes to cut out.
 import markup
-import ./drawing { content_width, ink, margin }
+import ./drawing { content_width, margin }
 import ./entry { Entry }
 import ./sheet { PaperLadder, ladder_for }
 
@@ -64,7 +64,7 @@ pub fn draw(entries: [Entry]) -> Html {
   }
 
   """
-    <text x="20" y="44" font-size="30" font-weight="bold">Ladders to Cut Out</text>
+    {drawing.page_title("Ladders to Cut Out")}
     {drawn}
     """
 }
@@ -73,7 +73,7 @@ pub fn draw(entries: [Entry]) -> Html {
 fn LadderBox.draw(self) -> Html {
   ladders = [100, 180].flat_map(y => [130, 360, 590].map(x => @ladder.draw(x, y, @heading())))
   """
-    <rect width="{content_width}" height="{box_height}" rx="10" fill="none" stroke="{ink}" stroke-dasharray="7 5"/>
+    {drawing.dashed_box(content_width, box_height)}
     <text x="{content_width / 2}" y="42" font-size="18" font-weight="bold" text-anchor="middle">{@heading()}</text>
     {ladders}
     """

@@ -46,6 +46,60 @@ pub fn caption(words: Str) -> Html {
 
 pub data Point { x: Int, y: Int }
 
+// A title, a dashed box and a disc each have two spellings below. A seed's files stay the same,
+// byte for byte, so one can't replace the other.
+
+const title_size = 30
+pub const title_baseline = 44
+
+pub fn page_title(words: Str, x: Int = margin) -> Html {
+  """
+    <text x="{x}" y="{title_baseline}" font-size="{title_size}" font-weight="bold">{words}</text>
+    """
+}
+
+pub fn continued_title(words: Str) -> Html {
+  "<text x='{margin}' y='{title_baseline}' font-size='{title_size}' font-weight='bold'>{words}, continued</text>"
+}
+
+// The line around ladders that are to be cut out. Its top left `corner` is (0, 0) by default.
+pub fn dashed_box(width: Int, height: Int, corner: Point? = none) -> Html {
+  (rounding, dashes) = (10, "7 5")
+  if corner is some(at) {
+    """
+      <rect x="{at.x}" y="{at.y}" width="{width}" height="{height}" rx="{rounding}" fill="none" stroke="{ink}" stroke-dasharray="{dashes}"/>
+      """
+  } else {
+    """
+      <rect width="{width}" height="{height}" rx="{rounding}" fill="none" stroke="{ink}" stroke-dasharray="{dashes}"/>
+      """
+  }
+}
+
+// A number or a letter on a disc, which marks a ladder in a picture.
+pub data Disc {
+  radius: F64,
+  rim: F64,
+  baseline: F64,           // How far below the disc's center the text stands.
+  font_size: Int? = none,  // Without one, it takes the size of the text around it.
+}
+
+const disc_color = "white"
+
+pub fn Disc.draw(self, class: Str, at: Point, text: Str) -> Html {
+  """
+    <g class="{class}" transform="translate({at.x} {at.y})"><circle r="{@radius}" fill="{disc_color}" stroke="{ink}" stroke-width="{@rim}"/><text y="{@baseline}" font-size="{@font_size}">{text}</text></g>
+    """
+}
+
+// A sample of one for a legend, in the page's units.
+pub fn legend_disc(at: Point, text: Str) -> Html {
+  """
+    <circle cx="{at.x}" cy="{at.y}" r="10" fill="{disc_color}" stroke="{ink}"/>
+    <text x="{at.x}" y="{at.y + 4}" font-size="11" font-weight="bold" text-anchor="middle">{text}</text>
+    """
+}
+
 pub fn center(tile: Tile) -> Point { Point { x: tile.x * tile_pitch, y: tile.y * tile_pitch } }
 
 fn first_end(pose: Pose) -> Point { center(Tile { x: 2 * pose.x + 1, y: 2 * pose.y + 1 }) }

@@ -1,6 +1,6 @@
 // A book's pages of hints. A first hint names the side rooms, and a second shows a stop in each.
 import markup
-import ./drawing { center, ink, margin, page_width, placed, sweeps, wooden_ladder }
+import ./drawing { center, margin, page_width, placed, sweeps, wooden_ladder }
 import ./entry { Entry }
 import ./floor { Tile }
 import ./ladder { Length, Pose }
@@ -37,7 +37,7 @@ fn listed(puzzles: [List<Text>]) -> Html {
   }
 
   """
-    <text x="20" y="44" font-size="30" font-weight="bold">First Hints</text>
+    {drawing.page_title("First Hints")}
     <g font-size="{font_size}">{rows}</g>
     """
 }
@@ -67,11 +67,13 @@ pub fn second(entries: [Entry], part: Size) -> Html {
   }
 
   """
-    <text x="20" y="44" font-size="30" font-weight="bold">Second Hints</text>
-    <text x="{page_width - margin}" y="44" font-size="{font_size}" text-anchor="end">Each letter is on the ladder, just after a swing.</text>
+    {drawing.page_title("Second Hints")}
+    <text x="{page_width - margin}" y="{drawing.title_baseline}" font-size="{font_size}" text-anchor="end">Each letter is on the ladder, just after a swing.</text>
     {cells}
     """
 }
+
+const stop_disc = drawing.Disc { radius: 9.4, rim: 0.8, baseline: 5.4 }
 
 fn cell(entry: Entry, number: Int) -> Html {
   (plan, all_stops) = (entry.puzzle.plan, stops.of(entry.puzzle))
@@ -83,7 +85,7 @@ fn cell(entry: Entry, number: Int) -> Html {
   var letters = List<Html>(), lines = List<Html>()
   for at, spot in letter_spots(poses, plan.length) {
     (stop, letter) = (all_stops[at], Char(u8('A' + at)))
-    letters.push(lettered_disc(letter, spot))
+    letters.push(stop_disc.draw("stop", center(spot), "{letter}"))
     lines.push("""
       <text y="{size + 42 + at * line_height}">{letter}: {stop.from_start} moves from START, {stop.to_go} to go.</text>
       """)
@@ -98,13 +100,6 @@ fn cell(entry: Entry, number: Int) -> Html {
     <g font-size="15" font-weight="bold" text-anchor="middle">{letters}</g>
     </svg>
     <g font-size="{font_size}">{lines}</g>
-    """
-}
-
-fn lettered_disc(letter: Char, spot: Tile) -> Html {
-  at = center(spot)
-  """
-    <g class="stop" transform="translate({at.x} {at.y})"><circle r="9.4" fill="white" stroke="{ink}" stroke-width="0.8"/><text y="5.4">{letter}</text></g>
     """
 }
 

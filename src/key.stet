@@ -1,7 +1,7 @@
 // The answer: a map of the whole route, and then each stage with its positions numbered.
 import markup
 import ./drawing {
-  capsule, ink, ladder_color, margin, middle, outline, placed, sweeps, wooden_ladder,
+  Disc, capsule, ink, ladder_color, margin, middle, outline, placed, sweeps, wooden_ladder,
 }
 import ./entry { Entry }
 import ./floor { square_size }
@@ -52,10 +52,7 @@ fn content(entry: Entry, page: Page, shown: [Stage]) -> Html {
   (heading, top): (Html, Int) = if shown[0].first == 0 {
     (opening(entry, page), below_map)
   } else {
-    (
-      "<text x='20' y='44' font-size='30' font-weight='bold'>The Key, continued</text>",
-      below_heading,
-    )
+    (drawing.continued_title("The Key"), below_heading)
   }
 
   """
@@ -120,7 +117,8 @@ fn trail(steps: [Step], length: Length) -> Text {
 fn summary(entry: Entry) -> Html {
   puzzle = entry.puzzle
   swings = puzzle.key.count(step => step.move.is_swing)
-  sample = drawing.sweep(drawing.Point { x: 0, y: 0 }, 3, :swing_down_right, :across)
+  sweep = drawing.sweep(drawing.Point { x: 0, y: 0 }, 3, :swing_down_right, :across)
+  disc = drawing.legend_disc(drawing.Point { x: 419, y: 200 }, "7")
   turns = stops.of(puzzle)
   line_height = min(17, 120 / turns.size)
   var rooms = List<Html>()
@@ -132,17 +130,16 @@ fn summary(entry: Entry) -> Html {
   }
 
   """
-    <text x="404" y="44" font-size="30" font-weight="bold">The Key</text>
+    {drawing.page_title("The Key", x: 404)}
     <g font-size="13">
     <text x="404" y="72">The fewest moves: <tspan font-weight="bold">{puzzle.key.size}</tspan>, with {swings.with_noun("swing", "swings")}.</text>
     <path d="M404 102h30" stroke="{ladder_color}" stroke-width="3"/>
     <text x="446" y="107">The trail of the ladder's middle</text>
     <path d="M406 134h28" stroke="{walker_color}" stroke-width="4" stroke-dasharray="0.1 6.5" stroke-linecap="round"/>
     <text x="446" y="139">A shortest walk, of {puzzle.walk.size} steps</text>
-    <g transform="translate(409 157) scale(0.5)">{sample}</g>
+    <g transform="translate(409 157) scale(0.5)">{sweep}</g>
     <text x="446" y="172">The area that a swing sweeps</text>
-    <circle cx="419" cy="200" r="10" fill="white" stroke="{ink}"/>
-    <text x="419" y="204" font-size="11" font-weight="bold" text-anchor="middle">7</text>
+    {disc}
     <text x="446" y="205">The ladder's middle, after 7 moves</text>
     <rect x="406" y="224" width="26" height="26" fill="{side_room_tint}"/>
     <text x="446" y="234">No shortest walk comes in here, but</text>
@@ -200,7 +197,8 @@ fn panel(entry: Entry, page: Page, stage: Stage) -> Html {
   outlines = positions.map(pose => placed(pose, capsule(length)))
   var numbers = List<Html>()
   for at, pose in positions {
-    numbers.push(position_number(stage.first + at, pose, length, page))
+    position = stage.first + at
+    numbers.push(disc_for(position, page).draw("position", middle(pose, length), "{position}"))
   }
 
   note = if stage.side_room is some(room) { "Turn in the {entry.named[room]}" } else { "" }
@@ -224,23 +222,14 @@ fn window_start(low: Int, high: Int, window: Int, house: Int) -> Int {
   max(min((low + high - window) / 2, max(house, high) - window), 0)
 }
 
-data Lettering { size: Int, baseline: F64 }
-
 // Three digits need smaller type than two. A single key that's so long is shrunk to fit its page,
 // so it takes the largest size that's no wider than a disc. A book's panels aren't shrunk, so it
 // can go one size smaller, which clears the disc's rim.
-fn lettering(moves: Int, page: Page) -> Lettering {
-  if moves < 100 { return Lettering { size: 11, baseline: 3.8 } }
+fn disc_for(position: Int, page: Page) -> Disc {
+  disc = Disc { radius: 8.8, rim: 0.7, baseline: 3.8, font_size: 11 }
+  if position < 100 { return disc }
   match page {
-    :single => Lettering { size: 8, baseline: 3.8 }
-    :in_book(_) => Lettering { size: 7, baseline: 2.6 }
+    :single => Disc { ..disc, font_size: 8 }
+    :in_book(_) => Disc { ..disc, baseline: 2.6, font_size: 7 }
   }
-}
-
-fn position_number(moves: Int, pose: Pose, length: Length, page: Page) -> Html {
-  at = middle(pose, length)
-  Lettering { size, baseline } = lettering(moves, page)
-  """
-    <g class="position" transform="translate({at.x} {at.y})"><circle r="8.8" fill="white" stroke="{ink}" stroke-width="0.7"/><text y="{baseline}" font-size="{size}">{moves}</text></g>
-    """
 }

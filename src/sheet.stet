@@ -1,7 +1,7 @@
 // The page that a child gets: the floor plan, the rules, and ladders to cut out.
 import markup
 import ./drawing {
-  capsule, content_width, ink, ladder_color, margin, middle, outline, page, page_width, placed,
+  capsule, content_width, ladder_color, margin, middle, outline, page, page_width, placed,
   wooden_ladder,
 }
 import ./entry { Entry }
@@ -86,9 +86,10 @@ fn touches(a: Room, b: Room) -> Bool {
 }
 
 fn cut_outs(ladder: PaperLadder) -> Html {
+  box = drawing.dashed_box(230, 166, corner: drawing.Point { x: margin, y: 826 })
   ladders = [890, 952].map(y => ladder.draw(135, y))
   """
-    <rect x="{margin}" y="826" width="230" height="166" rx="10" fill="none" stroke="{ink}" stroke-dasharray="7 5"/>
+    {box}
     <text x="135" y="850" font-size="12" font-weight="bold" text-anchor="middle">Cut out a ladder (and a spare)</text>
     {ladders}
     """

@@ -177,21 +177,29 @@ pub spec fn fits_on_paper(plan: Plan, from: Pose, move: Move) -> Bool {
   }
 }
 
-// Whether a child could get an end to the mat by these moves. This asks nothing of the search's own
-// rules for which moves are allowed.
-pub spec fn is_steered_out(plan: Plan, route: [Step]) -> Bool {
-  pose_after(plan.start, route, route.size).has_end_on(plan.length, plan.mat.x, plan.mat.y)
-    and every at in 0..route.size {
-      step = route[at]
-      step.from == pose_after(plan.start, route, at)
-        and step.from.after(plan.length, step.move) == step.to
-        and fits_on_paper(plan, step.from, step.move)
-    }
+// Whether the paper ladder can make these moves, one after another. This asks nothing of the
+// search's own rules for which moves are allowed.
+pub spec fn is_steered(plan: Plan, from: Pose, route: [Step]) -> Bool {
+  every at in 0..route.size {
+    step = route[at]
+    step.from == pose_after(from, route, at)
+      and step.from.after(plan.length, step.move) == step.to
+      and fits_on_paper(plan, step.from, step.move)
+  }
+}
+
+// Whether a child could get an end to the mat by these moves.
+pub spec fn is_steered_out(plan: Plan, from: Pose, route: [Step]) -> Bool {
+  is_steered(plan, from, route) and is_out(plan, pose_after(from, route, route.size))
+}
+
+spec fn is_out(plan: Plan, pose: Pose) -> Bool {
+  pose.has_end_on(plan.length, plan.mat.x, plan.mat.y)
 }
 
 // A child can follow the key.
 pub proof fn key_can_be_followed(puzzle: Puzzle) {
-  claim is_steered_out(puzzle.plan, puzzle.key)
+  claim is_steered_out(puzzle.plan, puzzle.plan.start, puzzle.key)
 
   prove every step in puzzle.key { fits_on_paper(puzzle.plan, step.from, step.move) } by {
     clear_move_fits(puzzle.plan, step.from, step.move)
@@ -200,7 +208,7 @@ pub proof fn key_can_be_followed(puzzle: Puzzle) {
 
 // A child can't get out in fewer moves, or without turning in each side room.
 pub proof fn key_cannot_be_beaten(puzzle: Puzzle, route: List<Step>) {
-  require is_steered_out(puzzle.plan, route)
+  require is_steered_out(puzzle.plan, puzzle.plan.start, route)
   claim puzzle.key.size <= route.size
   claim every room in puzzle.side_rooms {
     any step in route { step.turns_in(puzzle.plan.length, room) }

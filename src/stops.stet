@@ -1,7 +1,7 @@
 // The places on the key that the hints give away: its first swing in each side room.
 import ./floor { Room }
 import ./ladder { Pose }
-import ./puzzle { Plan, Puzzle, fits_on_paper, is_detour, is_steered_out, key_can_be_followed }
+import ./puzzle { Plan, Puzzle, is_detour, is_steered, is_steered_out, key_can_be_followed }
 import ./search { Step, pose_after }
 
 part proofs/stops
@@ -54,7 +54,7 @@ pub spec fn never_misleads(puzzle: Puzzle, stop: Stop) -> Bool {
 
 // Whether the route gets out, and leaves the shortest walks only to turn in the stops' rooms.
 spec fn gets_out_by(plan: Plan, stops: [Stop], route: [Step]) -> Bool {
-  is_steered_out(plan, route) and every room in plan.rooms {
+  is_steered_out(plan, plan.start, route) and every room in plan.rooms {
     if is_detour(plan, route, room) { stops.any(stop => stop.room == room) }
   }
 }
@@ -69,27 +69,12 @@ spec fn is_fewest_to(plan: Plan, pose: Pose, moves: Int) -> Bool {
 
 // The same, for getting from there to the mat.
 spec fn is_fewest_out(plan: Plan, pose: Pose, moves: Int) -> Bool {
-  (any route: List<Step> { leads_out(plan, pose, route) and route.size == moves })
+  (any route: List<Step> { is_steered_out(plan, pose, route) and route.size == moves })
     and every route: List<Step> {
-      if leads_out(plan, pose, route) { moves <= route.size }
+      if is_steered_out(plan, pose, route) { moves <= route.size }
     }
 }
 
 spec fn leads_to(plan: Plan, pose: Pose, route: [Step]) -> Bool {
   is_steered(plan, plan.start, route) and pose_after(plan.start, route, route.size) == pose
-}
-
-spec fn leads_out(plan: Plan, from: Pose, route: [Step]) -> Bool {
-  is_steered(plan, from, route)
-    and pose_after(from, route, route.size).has_end_on(plan.length, plan.mat.x, plan.mat.y)
-}
-
-// Whether the paper ladder can make these moves, one after another.
-spec fn is_steered(plan: Plan, from: Pose, route: [Step]) -> Bool {
-  every at in 0..route.size {
-    step = route[at]
-    step.from == pose_after(from, route, at)
-      and step.from.after(plan.length, step.move) == step.to
-      and fits_on_paper(plan, step.from, step.move)
-  }
 }

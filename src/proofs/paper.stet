@@ -11,13 +11,9 @@ proof fn clear_move_fits(plan: Plan, from: Pose, move: Move) {
   }
 }
 
-spec fn is_out(plan: Plan, pose: Pose) -> Bool {
-  pose.has_end_on(plan.length, plan.mat.x, plan.mat.y)
-}
-
 // Until a child's route first gets to the mat, the search allows each of its moves.
 proof fn begins_with_a_way_out(plan: Plan, route: List<Step>, done: Int) {
-  require plan.is_well_formed(), is_steered_out(plan, route), 0 <= done <= route.size
+  require plan.is_well_formed(), is_steered_out(plan, plan.start, route), 0 <= done <= route.size
   require every at in 0..done {
     search.is_legal(plan.floor, Mover { length: plan.length }, route[at])
   }

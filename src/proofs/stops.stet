@@ -11,7 +11,7 @@ proof fn splits_the_key(solved: Puzzle, done: Int) {
 
   puzzle.key_can_be_followed(solved)
   prove leads_to(plan, pose, key[..done])
-  prove leads_out(plan, pose, key[done..])
+  prove is_steered_out(plan, pose, key[done..])
   prove every route: List<Step> {
     if leads_to(plan, pose, route) { done <= route.size }
   } by {
@@ -19,14 +19,14 @@ proof fn splits_the_key(solved: Puzzle, done: Int) {
   }
 
   prove every route: List<Step> {
-    if leads_out(plan, pose, route) { key.size - done <= route.size }
+    if is_steered_out(plan, pose, route) { key.size - done <= route.size }
   } by {
     cannot_beat_the_key(solved, pose, key[..done], route)
   }
 }
 
 proof fn cannot_beat_the_key(solved: Puzzle, pose: Pose, there: [Step], onward: [Step]) {
-  require leads_to(solved.plan, pose, there), leads_out(solved.plan, pose, onward)
+  require leads_to(solved.plan, pose, there), is_steered_out(solved.plan, pose, onward)
   claim solved.key.size <= there.size + onward.size
 
   puzzle.key_cannot_be_beaten(solved, there + onward)

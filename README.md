@@ -56,7 +56,7 @@ The last page's number is odd, so its back is empty. If that takes a blank page 
 ## What's proved
 The ladder and the key:
 - A move is a slide of one square or a quarter turn about either end. The rules below count no other way of moving. (`moves_are_slides_and_turns` in src/ladder.stet)
-- A move is allowed just if no part of the ladder would touch a wall or a pillar, even partway through a swing. This counts the ladder's width and the walls' thickness. (`never_touches` and `has_room_just_if_it_fits`, in the same file)
+- A move is allowed just if no part of the ladder would touch a wall or a pillar, even partway through a swing. This counts the ladder's width and the walls' thickness. (`has_room_just_if_it_fits`, in the same file)
 - The key gets one end of the ladder from START to the mat without touching a wall or a pillar. No way out has fewer moves. (`key_can_be_followed` and `key_cannot_be_beaten` in src/puzzle.stet)
 
 Side rooms, which are the ones that the key tints and the hints name:

@@ -264,30 +264,3 @@ pub proof fn has_room_just_if_it_fits(floor: Floor, length: Length, from: Pose, 
     touches_what_is_in_the_way(length, from, move, tile)
   }
 }
-
-// If a move has room, then no point of the ladder is ever in a wall or a pillar, or on its edge.
-pub proof fn never_touches(
-  floor: Floor,
-  length: Length,
-  from: Pose,
-  move: Move,
-  tile: Tile,
-  scale: Int,
-  x: Int,
-  y: Int,
-  dx: Int,
-  dy: Int,
-) {
-  require scale >= 1, is_clear(floor, length, from, move), floor.is_solid(tile)
-  require is_passed_over(length, from, move, scale, x, y)
-  require dx * dx + dy * dy <= (radius * scale) * (radius * scale)
-  claim not (is_in_tile(tile.x, scale, x + dx) and is_in_tile(tile.y, scale, y + dy))
-
-  if is_in_tile(tile.x, scale, x + dx) and is_in_tile(tile.y, scale, y + dy) {
-    if move.is_swing {
-      swing_meets(length, from, move, tile, scale, x, y, dx, dy)
-    } else {
-      slide_meets(length, from, move, tile, scale, x, y, dx, dy)
-    }
-  }
-}

@@ -8,9 +8,9 @@ pub proof fn touches_what_is_in_the_way(length: Length, from: Pose, move: Move, 
     if is_contact(length, from, move, tile, point) { is_in_the_way(length, from, move, tile) }
   } by {
     if move.is_swing {
-      swing_meets(length, from, move, tile, point.scale, point.x, point.y, point.dx, point.dy)
+      swing_meets(length, from, move, tile, point)
     } else {
-      slide_meets(length, from, move, tile, point.scale, point.x, point.y, point.dx, point.dy)
+      slide_meets(length, from, move, tile, point)
     }
   }
 
@@ -51,22 +51,11 @@ proof fn swing_touches(length: Length, from: Pose, swing: Move, tile: Tile) {
 }
 
 // A slide can only meet the tiles that `has_room` looks at.
-proof fn slide_meets(
-  length: Length,
-  from: Pose,
-  slide: Move,
-  tile: Tile,
-  scale: Int,
-  x: Int,
-  y: Int,
-  dx: Int,
-  dy: Int,
-) {
-  require scale >= 1, not slide.is_swing, is_passed_over(length, from, slide, scale, x, y)
-  require dx * dx + dy * dy <= (radius * scale) * (radius * scale)
-  require is_in_tile(tile.x, scale, x + dx), is_in_tile(tile.y, scale, y + dy)
+proof fn slide_meets(length: Length, from: Pose, slide: Move, tile: Tile, point: Point) {
+  require not slide.is_swing, is_contact(length, from, slide, tile, point)
   claim is_in_the_way(length, from, slide, tile)
 
+  Point { scale, x, y, dx, dy } = point
   left = 2 * (from.x + min(slide.dx, 0)) + 1
   right = 2 * (from.x + from.span_x(length) + max(slide.dx, 0)) + 1
   top = 2 * (from.y + min(slide.dy, 0)) + 1
@@ -76,22 +65,11 @@ proof fn slide_meets(
 }
 
 // The same goes for a swing.
-proof fn swing_meets(
-  length: Length,
-  from: Pose,
-  swing: Move,
-  tile: Tile,
-  scale: Int,
-  x: Int,
-  y: Int,
-  dx: Int,
-  dy: Int,
-) {
-  require scale >= 1, swing.is_swing, is_passed_over(length, from, swing, scale, x, y)
-  require dx * dx + dy * dy <= (radius * scale) * (radius * scale)
-  require is_in_tile(tile.x, scale, x + dx), is_in_tile(tile.y, scale, y + dy)
+proof fn swing_meets(length: Length, from: Pose, swing: Move, tile: Tile, point: Point) {
+  require swing.is_swing, is_contact(length, from, swing, tile, point)
   claim is_in_the_way(length, from, swing, tile)
 
+  Point { scale, x, y, dx, dy } = point
   pivot = from.pivot(length, swing)
   (across, down) = (x - pivot.x * tile_pitch * scale, y - pivot.y * tile_pitch * scale)
   span = (length - 1) * (square_size * scale)

@@ -39,8 +39,8 @@ pub fn make(level: Level, seed: u32) -> Puzzle {
 // Returns none as soon as it's plain that the ladder won't need that many side rooms.
 fn furnish(edit rng: Rng, house: House, side_rooms: Int) -> Plan? {
   var plan = house.plan
-  detours = house.doorways.filter_map(wall => detour_through(house, wall))
-  if detours.size < side_rooms or plan.route(none) is none { return none }
+  bays = house.doorways.filter_map(wall => bay_through(house, wall))
+  if bays.size < side_rooms or plan.route(none) is none { return none }
 
   // A ladder goes through a narrow door end first, so it has to turn wherever the way out does.
   for wall in house.doorways {
@@ -48,12 +48,12 @@ fn furnish(edit rng: Rng, house: House, side_rooms: Int) -> Plan? {
   }
 
   key = key_of(plan)
-  corners = detours.filter(detour => key.any(step => turns_near(step, plan.length, detour)))
+  corners = bays.filter(bay => key.any(step => turns_near(step, plan.length, bay)))
   if corners.size < side_rooms { return none }
 
   var forced = 0
-  for detour in corners {
-    if force(edit rng, detour, edit plan) { forced += 1 }
+  for bay in corners {
+    if force(edit rng, bay, edit plan) { forced += 1 }
   }
 
   if forced < side_rooms { return none }
@@ -78,13 +78,13 @@ fn is_off_the_way(house: House, wall: Wall) -> Bool {
 }
 
 // A dead end that's large enough to turn in, and the room on the way out that it opens from.
-data Detour { from: Room, side_room: Room }
+data TurningBay { from: Room, side_room: Room }
 
-fn detour_through(house: House, wall: Wall) -> Detour? {
+fn bay_through(house: House, wall: Wall) -> TurningBay? {
   (a, b) = wall.rooms
   if house.dead_ends.has(a) == house.dead_ends.has(b) { return none }
   (from, side_room) = if house.dead_ends.has(a) { (b, a) } else { (a, b) }
-  if wall.leads_to_a_turn(from, house.plan.length) { Detour { from, side_room } } else { none }
+  if wall.leads_to_a_turn(from, house.plan.length) { TurningBay { from, side_room } } else { none }
 }
 
 // Narrows a doorway that's as wide as its wall to `width` squares, or as near as the ladder allows.
@@ -103,17 +103,17 @@ fn narrow(edit rng: Rng, wall: Wall, width: Int, edit plan: Plan) {
 
 // Spoils each turn that gets the ladder around a corner without the side room, until there are
 // none. If that doesn't work, it returns false and leaves the plan as it was.
-fn force(edit rng: Rng, detour: Detour, edit plan: Plan) -> Bool {
+fn force(edit rng: Rng, bay: TurningBay, edit plan: Plan) -> Bool {
   for _ in 0..tries {
     var draft = plan
     for _ in 0..=most_pillars_at_a_corner {
-      shortcut = draft.route(detour.side_room) else {
+      shortcut = draft.route(bay.side_room) else {
         plan = draft
         return true
       }
 
-      turn = shortcut.first_where(step => turns_near(step, plan.length, detour)) else break
-      squares = turn.area(plan.length).squares().filter(at => detour.from.has(at.x, at.y))
+      turn = shortcut.first_where(step => turns_near(step, plan.length, bay)) else break
+      squares = turn.area(plan.length).squares().filter(at => bay.from.has(at.x, at.y))
       draft = with_pillar(edit rng, draft, squares) else break
     }
   }
@@ -147,7 +147,7 @@ fn is_passable(plan: Plan) -> Bool {
   plan.route(none) is not none and explore(plan.floor, walker, plan.walk_start()).size() == free
 }
 
-fn turns_near(step: Step, length: Length, detour: Detour) -> Bool {
+fn turns_near(step: Step, length: Length, bay: TurningBay) -> Bool {
   area = step.area(length)
-  step.move.is_swing and (area.overlaps(detour.from) or area.overlaps(detour.side_room))
+  step.move.is_swing and (area.overlaps(bay.from) or area.overlaps(bay.side_room))
 }

@@ -66,13 +66,13 @@ pub fn floor_plan(entry: Entry) -> Html {
 
 const tints: List<Text> = ["#fff3d1", "#dcefff", "#e2f5da", "#fde3e3", "#ece4fa", "#d8f3ee"]
 
-// Each room gets the tint that's least used by the rooms it touches, and then by the whole house.
+// Each room gets the tint that's least used by its neighbors, and then by the whole house.
 fn floors(rooms: [Room]) -> List<Html> {
   var tinted = List<(Room, Text)>()
   for room in rooms {
     tint = tints.min_by(tint => {
       alike = tinted.filter(each => each.1 == tint)
-      (alike.count(each => touches(each.0, room)), alike.size)
+      (alike.count(each => are_neighbors(each.0, room)), alike.size)
     }) else panic("there are tints")
 
     tinted.push((room, tint))
@@ -81,7 +81,8 @@ fn floors(rooms: [Room]) -> List<Html> {
   tinted.map(((room, tint)) => "<path d='{outline(room)}' fill='{tint}'/>")
 }
 
-fn touches(a: Room, b: Room) -> Bool {
+// Rooms that meet only at a corner count too.
+fn are_neighbors(a: Room, b: Room) -> Bool {
   a.left <= b.right and b.left <= a.right and a.top <= b.bottom and b.top <= a.bottom
 }
 

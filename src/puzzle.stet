@@ -217,9 +217,7 @@ pub proof fn key_cannot_be_beaten(puzzle: Puzzle, route: List<Step>) {
   begins_with_a_way_out(puzzle.plan, route, 0)
 }
 
-// Returns none unless the ladder can get out, and only by turning in a side room. The key mustn't
-// turn in one at its first move, nor in any other room that the walks avoid, since the hints name
-// only side rooms.
+// Returns none if the plan has to be dropped, as when the ladder can't get out.
 pub fn Puzzle.of(take plan: Plan) -> Puzzle? {
   require plan.is_well_formed()
 
@@ -234,12 +232,20 @@ pub fn Puzzle.of(take plan: Plan) -> Puzzle? {
   }
 
   if side_rooms.is_empty() { return none }
-  if side_rooms.any(room => key[0].turns_in(plan.length, room)) { return none }
-  if plan.rooms.any(room => not side_rooms.has(room) and plan.makes_detour(key, room)) {
-    return none
-  }
+  if plan.gives_away_a_side_room(key, side_rooms) { return none }
+  if plan.has_unhinted_detour(key, side_rooms) { return none }
 
   Puzzle { plan, key, walk, side_rooms }
+}
+
+// A child wouldn't have to look for a side room that the first move turns in.
+fn Plan.gives_away_a_side_room(self, key: [Step], side_rooms: [Room]) -> Bool {
+  side_rooms.any(room => key[0].turns_in(@length, room))
+}
+
+// The hints name only side rooms, so they'd leave out a detour to any other.
+fn Plan.has_unhinted_detour(self, key: [Step], side_rooms: [Room]) -> Bool {
+  @rooms.any(room => not side_rooms.has(room) and @makes_detour(key, room))
 }
 
 fn Plan.makes_detour(self, route: [Step], room: Room) -> Bool {

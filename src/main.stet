@@ -26,21 +26,29 @@ Options is cli.Cli {
   out as "-o --out FOLDER"
 }
 
-// A book has its own levels. So any --level beside it gets that answer, even a misspelled one.
-// In the same way, --two-sided without a book is refused ahead of any other mistake.
+// Options that don't go together are reported ahead of the parser's own error.
 fn read_options() -> Options {
-  clash = cli.invalid("ladder", "--level can't be used with --book")
-  needs_book = cli.invalid("ladder", "--two-sided can only be used with --book")
   options = cli.read<Options>("ladder") catch e {
-    has_book = Env.args().any(word => word == "--book" or word.starts_with("--book="))
-    is_two_sided = Env.args().any(word => word == "--two-sided")
-    if is_two_sided and not has_book and e.reason != :help { fail needs_book }
-    fail if has_book and "{e.name}" is "-l" | "--level" { clash } else { e }
+    if e.reason != :help { check_combination(has_level: "{e.name}" is "-l" | "--level") }
+    fail e
   }
 
-  if options.book is not none and options.level is not none { fail clash }
-  if options.two_sided and options.book is none { fail needs_book }
+  check_combination(has_level: options.level is not none)
   options
+}
+
+// This goes by the command line's words, since it may not have parsed. A book has its own levels,
+// so even a misspelled --level is refused for being beside it.
+fn check_combination(has_level: Bool) {
+  has_book = Env.args().any(word => word == "--book" or word.starts_with("--book="))
+  is_two_sided = Env.args().any(word => word == "--two-sided")
+  if has_book and has_level {
+    fail cli.invalid("ladder", "--level can't be used with --book")
+  }
+
+  if is_two_sided and not has_book {
+    fail cli.invalid("ladder", "--two-sided can only be used with --book")
+  }
 }
 
 // Any seed will do, but one that's picked for the user should be easy to copy from the page.

@@ -54,23 +54,38 @@ fn check_combination(has_level: Bool) {
 // Any seed will do, but one that's picked for the user should be easy to copy from the page.
 const random_seeds = 1_000_000
 
-fn save_puzzle(folder: Path, level: Level, seed: u32) {
-  io.make_folders(folder)
-
-  entry = Entry(level, seed)
+// Returns the exit code.
+fn save_puzzle(folder: Path, level: Level, seed: u32) -> u8 {
   stem = "ladder-{level.name}-{seed}"
-  io.save("{folder}/{stem}-plan.svg", sheet.draw(entry))
-  io.save("{folder}/{stem}-key.svg", key.draw(entry))
-  Console.print("Saved {stem}-plan.svg and {stem}-key.svg ({entry.puzzle.key.size} moves).")
+  (plan_name, key_name) = ("{stem}-plan.svg", "{stem}-key.svg")
+  {
+    io.make_folders(folder)
+    entry = Entry(level, seed)
+    io.save("{folder}/{plan_name}", sheet.draw(entry))
+    io.save("{folder}/{key_name}", key.draw(entry))
+    Console.print("Saved {plan_name} and {key_name} ({entry.puzzle.key.size} moves).")
+  } catch e {
+    return io.report(1, "ladder: {e}")
+  }
+
+  0
 }
 
-fn save_book(folder: Path, name: Str, counts: Counts, seed: u32, is_two_sided: Bool) {
-  io.make_folders(folder)
+// Returns the exit code.
+fn save_book(folder: Path, counts: Counts, seed: u32, is_two_sided: Bool) -> u8 {
+  ending = if is_two_sided { "-two-sided" } else { "" }
+  name = "ladder-book-{counts.easy}-{counts.medium}-{counts.hard}-seed-{seed}{ending}.html"
+  {
+    io.make_folders(folder)
+    book = Book(lineup.choose(counts, seed), is_two_sided)
+    io.save("{folder}/{name}", book.draw())
+    for line in book.contents() { Console.print(line) }
+    Console.print("Saved {name} ({book.page_count()} pages).")
+  } catch e {
+    return io.report(1, "ladder: can't save {name}: {e}")
+  }
 
-  book = Book(lineup.choose(counts, seed), is_two_sided)
-  io.save("{folder}/{name}", book.draw())
-  for line in book.contents() { Console.print(line) }
-  Console.print("Saved {name} ({book.page_count()} pages).")
+  0
 }
 
 fn main() -> u8 {
@@ -78,16 +93,8 @@ fn main() -> u8 {
   folder: Path = options.out?.path() else "."
   seed = options.seed else u32(Random.below(random_seeds))
   if options.book is some(counts) {
-    ending = if options.two_sided { "-two-sided" } else { "" }
-    name = "ladder-book-{counts.easy}-{counts.medium}-{counts.hard}-seed-{seed}{ending}.html"
-    save_book(folder, name, counts, seed, options.two_sided) catch e {
-      return io.report(1, "ladder: can't save {name}: {e}")
-    }
+    save_book(folder, counts, seed, options.two_sided)
   } else {
-    save_puzzle(folder, options.level else :medium, seed) catch e {
-      return io.report(1, "ladder: {e}")
-    }
+    save_puzzle(folder, options.level else :medium, seed)
   }
-
-  0
 }

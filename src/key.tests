@@ -212,16 +212,21 @@ test "the samples include a crowded key, and one with more than 99 moves" {
   expect maker.make(:hard, 836099).key.size == 109
 }
 
-test "a room that the ladder has to turn in isn't tinted or named if it lacks a wall" {
-  Sample { entry, pictures, map, .. } = sample_of(:easy, 6)
+// In each sample, the dotted trail misses such a room, but another shortest walk enters it. Seed
+// 124's has its walls, so the walk is all that keeps it from being a side room. Seed 6's lacks one.
+test "a room that the ladder has to turn in isn't tinted or named if any shortest walk enters it" {
+  (seed, is_walled): (u32, Bool) = each((124, true), (6, false))
+  Sample { entry, pictures, map, .. } = sample_of(:easy, seed)
   puzzle = entry.puzzle
   rooms = puzzle.plan.rooms.filter(room => {
     puzzle.plan.route(room) is none and not puzzle.walk.any(step => room.has(step.to.x, step.to.y))
   })
 
-  [open] = rooms.filter(room => child.walls_around(map, room_patch(room)).values().has(0))
+  off_the_walks = child.turns_off_the_walks(in_squares(svg.read(sheet.draw(entry))[0]), map)
+  [walked] = rooms.filter(room => not off_the_walks.has(room_patch(room)))
     else panic("the sample should have one such room")
+  expect child.walls_around(map, room_patch(walked)).values().has(0) != is_walled
   expect reading.side_rooms(pictures)
-    == rooms.filter(room => room != open).map(room => room_patch(room))
-  expect not pictures[0].marks.any(mark => mark.text.contains("the {entry.named[open]}"))
+    == rooms.filter(room => room != walked).map(room => room_patch(room))
+  expect not pictures[0].marks.any(mark => mark.text.contains("the {entry.named[walked]}"))
 }

@@ -131,7 +131,7 @@ fn lengthen(edit rng: Rng, edit plan: Plan) {
 // Tries a pillar on a few of these squares, and returns the first plan that's still passable.
 fn with_pillar(edit rng: Rng, plan: Plan, squares: [Square]) -> Plan? {
   for square in rng.sample(squares, tries) {
-    is_under_ladder = square.y == plan.start.y and square.x < plan.length
+    is_under_ladder = plan.start.area(plan.length).has(square.x, square.y)
     if is_under_ladder or plan.floor.is_solid(square.tile()) { continue }
     var draft = copy plan
     draft.floor.set(square.tile(), true)

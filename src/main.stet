@@ -26,7 +26,7 @@ Options is cli.Cli {
   out as "-o --out FOLDER"
 }
 
-// Options that don't go together are reported ahead of the parser's own error.
+// If the parser and `check_combination` both find a mistake, the second is the one that's reported.
 fn read_options() -> Options {
   options = cli.read<Options>("ladder") catch e {
     if e.reason != :help { check_combination(has_level: "{e.name}" is "-l" | "--level") }

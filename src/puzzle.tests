@@ -27,7 +27,7 @@ test "a plan isn't kept if the ladder can't get out" {
 }
 
 test "a room isn't a side room if just one of several shortest walks enters it" {
-  // A walker can go around the middle pillar on either side, and one side is now in the room.
+  // A walker can go around the middle pillar on either side, and one side is in the room.
   plan = Plan { ..study_plan(), rooms: [Room { left: 3, top: 0, right: 7, bottom: 3 }] }
   expect plan.route(plan.rooms[0]) is none and Puzzle.of(plan) is none
 }
@@ -64,7 +64,7 @@ test "a room isn't a side room if only a pillar stands between it and the next" 
 }
 
 test "a side room needs a wall for each room that it opens onto, even by one square" {
-  // The hall is now two rooms, and the wall is all in the upper one.
+  // The hall is split into two rooms, and the wall is all in the upper one.
   top = each(1, 3)
   rooms: List<Room> = [Room { ..hall, bottom: top }, Room { ..hall, top }, study]
   var plan = Plan { ..study_plan(), rooms }

@@ -51,7 +51,8 @@ pub const many: List<(Level, u32)> = List.filled_by(60, n => (Level.easy, u32(5 
 // In turn, the ladder needs it but it lacks a wall, it has walls but isn't needed, and neither.
 const stray_turns: List<(Level, u32)> = [(:medium, 91), (:medium, 35), (:easy, 285)]
 
-// Puzzles whose side rooms are checked on the saved pages. The owner named the first six.
+// Puzzles whose side rooms are checked on the saved pages. The first six cover every level, since
+// the rest have no hard puzzle.
 pub const for_side_rooms: List<(Level, u32)> = [
   (:easy, 1),
   (:easy, 1435),

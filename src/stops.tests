@@ -25,3 +25,13 @@ test "a new search, to a stop or on from it, takes just the moves that the stop 
     expect Plan { ..plan, start: stop.swing.to }.route(none)?.size == stop.to_go
   }
 }
+
+test "a swing whose middle is on the line between two rooms is in neither, so it has no stop" {
+  set_time_limit(120s)
+  Entry { puzzle, named, .. } = Entry(:hard, 376)
+  (plan, swing) = (puzzle.plan, puzzle.key[78])
+  rooms = plan.rooms.filter(room => room.overlaps(swing.area(plan.length)))
+  expect swing.move.is_swing and rooms.map(room => named[room]).sorted() == ["Larder", "Sunroom"]
+  expect not rooms.any(room => swing.turns_in(plan.length, room))
+  expect not of(puzzle).any(stop => rooms.has(stop.room))
+}
